@@ -1,0 +1,17 @@
+# Notes
+
+## Open questions about the spec
+- **May a tail cover its own speaker's face?** A speaker's position is usually a mouth, inside a face. We take "nothing covers a protected face" at its word, so the tail aims at the speaker and stops short of the outline.
+- **May an ellipse be reshaped to fit a tight spot?** We say no. Each block of text gets one ellipse, in the block's own proportions, and "impossible" is about those ellipses, centered on whole units.
+- **Who decides the order of the panels?** We say the artist, who lists them in reading order. The order of balloons is tested within each panel.
+
+## Rules that must always hold
+1. Nothing covers or even grazes a protected face, neither a balloon nor a tail.
+2. Tails never cross, and no balloon or tail touches another speech's.
+3. Every balloon and its tail stay inside their panel.
+4. A reader meets the balloons in the order that they're spoken.
+5. Every speech gets a balloon that holds all its text, with a tail that points at its speaker.
+6. I'm never told that a page is impossible when it has a layout.
+7. The check never accepts a layout that breaks these rules, whatever evidence comes with it.
+
+## Other rules
