@@ -1,0 +1,122 @@
+// Exact plane geometry. As on a page, x grows to the right and y grows downward.
+//
+// Shapes have whole coordinates, but the claims are about every Spot in them, however fine.
+import json { Json }
+
+part proofs/geometry
+
+// These ranges keep every exact test within an i128.
+pub const max_coordinate = 1_000_000
+pub const max_coefficient = 1 << 30
+
+pub type Coordinate = Int where -max_coordinate <= it <= max_coordinate
+pub type Length = Int where 1 <= it <= max_coordinate
+pub type Radius = Int where 1 <= it <= 3 * max_coordinate
+pub type Coefficient = Int where -max_coefficient <= it <= max_coefficient
+pub type Offset = Int where -(1 << 55) <= it <= (1 << 55)
+
+pub data Point { x: Coordinate, y: Coordinate }
+pub data Ellipse { center: Point, rx: Radius, ry: Radius }
+pub data Triangle { a: Point, b: Point, c: Point }
+
+// A shape includes its boundary, so two shapes that only graze each other still share a spot.
+pub type Shape = ellipse(Ellipse) | triangle(Triangle)
+
+// The line ax + by = c. What has a lower ax + by is before it, and the rest is beyond it.
+pub data Line { a: Coefficient, b: Coefficient, c: Offset }
+
+Ellipse is Json
+Line is Json
+
+// Files write a point as [x, y].
+pub Point is StandIn {
+  As = [Coordinate; 2]
+  is_lossless = true
+  fn stand_in(self) -> [Coordinate; 2] { [@x, @y] }
+  fn from_stand_in(take value: [Coordinate; 2]) -> Point? { Point { x: value[0], y: value[1] } }
+}
+
+pub fn Point.new(x: Coordinate, y: Coordinate) -> Point { Point { x, y } }
+
+// A segment is a triangle with two corners in the same place.
+pub fn segment(from: Point, to: Point) -> Shape { :triangle(Triangle { a: from, b: to, c: to }) }
+
+// The point (x / scale, y / scale). Its numbers have no limit, so it can be any rational point.
+pub spec data Spot { x: Int, y: Int, scale: Int }
+pub spec data Weights { a: Int, b: Int, c: Int }
+
+pub spec fn Point.spot(self) -> Spot { Spot { x: @x, y: @y, scale: 1 } }
+
+pub spec fn square(n: Int) -> Int { n * n }
+
+// This is (dx / rx)² + (dy / ry)² <= 1, without the divisions.
+pub spec fn Ellipse.covers(self, spot: Spot) -> Bool {
+  dx = spot.x - @center.x * spot.scale
+  dy = spot.y - @center.y * spot.scale
+  spot.scale > 0 and square(dx * @ry) + square(dy * @rx) <= square(@rx * @ry * spot.scale)
+}
+
+pub spec fn Triangle.blends_to(self, weights: Weights, spot: Spot) -> Bool {
+  weights.a >= 0
+    and weights.b >= 0
+    and weights.c >= 0
+    and spot.scale == weights.a + weights.b + weights.c
+    and spot.x == weights.a * @a.x + weights.b * @b.x + weights.c * @c.x
+    and spot.y == weights.a * @a.y + weights.b * @b.y + weights.c * @c.y
+}
+
+// A triangle is all the weighted averages of its corners.
+pub spec fn Triangle.covers(self, spot: Spot) -> Bool {
+  spot.scale > 0 and any weights: Weights { @blends_to(weights, spot) }
+}
+
+pub spec fn Shape.covers(self, spot: Spot) -> Bool {
+  match self {
+    :ellipse(ellipse) => ellipse.covers(spot)
+    :triangle(triangle) => triangle.covers(spot)
+  }
+}
+
+pub spec fn are_apart(first: Shape, second: Shape) -> Bool {
+  every spot: Spot { not (first.covers(spot) and second.covers(spot)) }
+}
+
+pub spec fn Spot.is_before(self, line: Line) -> Bool { line.a * @x + line.b * @y < line.c * @scale }
+
+fn squared(n: Int) -> i128 { i128(n) * n }
+
+pub fn Ellipse.contains(self, point: Point) -> Bool {
+  claim result == @covers(point.spot())
+
+  squared((point.x - @center.x) * @ry) + squared((point.y - @center.y) * @rx) <= squared(@rx * @ry)
+}
+
+// Negative for a point that's before the line.
+fn Line.excess(self, point: Point) -> Int { @a * point.x + @b * point.y - @c }
+
+// The square of the most that ax + by differs between the ellipse's center and its rim.
+fn Line.spread_squared(self, ellipse: Ellipse) -> i128 {
+  squared(@a * ellipse.rx) + squared(@b * ellipse.ry)
+}
+
+pub fn Line.flipped(self) -> Line { Line { a: -@a, b: -@b, c: -@c } }
+
+pub fn Shape.is_before(self, line: Line) -> Bool {
+  match self {
+    :ellipse(ellipse) => {
+      excess = line.excess(ellipse.center)
+      excess < 0 and squared(excess) > line.spread_squared(ellipse)
+    }
+    :triangle(Triangle { a, b, c }) =>
+      line.excess(a) < 0 and line.excess(b) < 0 and line.excess(c) < 0
+  }
+}
+
+// Whether `near` is wholly before the line and `far` is wholly beyond it, with neither touching it.
+pub fn Line.separates(self, near: Shape, far: Shape) -> Bool {
+  claim if result { are_apart(near, far) }
+
+  proof all_before(near, self)
+  proof all_before(far, @flipped())
+  near.is_before(self) and far.is_before(@flipped())
+}
