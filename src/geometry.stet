@@ -91,6 +91,19 @@ pub fn Ellipse.contains(self, point: Point) -> Bool {
   squared((point.x - @center.x) * @ry) + squared((point.y - @center.y) * @rx) <= squared(@rx * @ry)
 }
 
+// Some point of the shape.
+pub fn Shape.anchor(self) -> Point {
+  claim @covers(result.spot())
+
+  match self {
+    :ellipse(ellipse) => ellipse.center
+    :triangle(triangle) => {
+      prove triangle.blends_to(Weights { a: 1, b: 0, c: 0 }, triangle.a.spot())
+      triangle.a
+    }
+  }
+}
+
 // Negative for a point that's before the line.
 fn Line.excess(self, point: Point) -> Int { @a * point.x + @b * point.y - @c }
 

@@ -1,0 +1,83 @@
+// The outlines of panels and faces. They may be concave, and may run in either direction.
+import ./geometry { Line, Point, Shape, Spot, segment }
+
+part proofs/outline
+
+pub type Corners = List<Point> where it.size >= 3, "needs at least three corners"
+pub data Outline { corners: Corners }
+pub type Side = inside | outside
+
+// The corner that the edge at `index` ends on.
+pub fn Outline.corner_after(self, index: Size) -> Point {
+  if index + 1 < @corners.size { @corners[index + 1] } else { @corners[0] }
+}
+
+pub fn Outline.edge(self, index: Size) -> Shape {
+  require index < @corners.size
+
+  segment(@corners[index], @corner_after(index))
+}
+
+pub spec data Vector { x: Int, y: Int }
+
+// Where a corner is from the spot, magnified by the spot's scale.
+pub spec fn seen_from(spot: Spot, corner: Point) -> Vector {
+  Vector { x: corner.x * spot.scale - spot.x, y: corner.y * spot.scale - spot.y }
+}
+
+// Whether an edge crosses the ray that runs right from the origin: 1 going down, and -1 going up.
+pub spec fn crossing(from: Vector, to: Vector) -> Int {
+  turn = from.x * to.y - from.y * to.x
+  if from.y <= 0 < to.y and turn > 0 { 1 } else if to.y <= 0 < from.y and turn < 0 { -1 } else { 0 }
+}
+
+// The crossings of the first `count` edges. Those of all the edges make the winding number.
+pub spec fn Outline.crossings(self, spot: Spot, count: Int) -> Int {
+  if count <= 0 or count > @corners.size { return 0 }
+  @crossings(spot, count - 1)
+    + crossing(seen_from(spot, @corners[count - 1]), seen_from(spot, @corner_after(count - 1)))
+}
+
+// This is SVG's nonzero rule, so an outline that loops over itself still protects the overlap.
+pub spec fn Outline.side_of_spot(self, spot: Spot) -> Side {
+  if @crossings(spot, @corners.size) == 0 { :outside } else { :inside }
+}
+
+// Every spot of the shape is on the given side, and none is on the outline itself.
+pub spec fn Outline.has_on_side(self, side: Side, shape: Shape) -> Bool {
+  (every spot: Spot {
+    if shape.covers(spot) { @side_of_spot(spot) == side }
+  }) and every index in 0..@corners.size { geometry.are_apart(shape, @edge(index)) }
+}
+
+// A point on the outline itself may be given either side.
+pub fn Outline.side_of(self, point: Point) -> Side {
+  claim result == @side_of_spot(point.spot())
+
+  var winding = 0
+  for index, from in @corners {
+    invariant winding == @crossings(point.spot(), index)
+
+    to = @corner_after(index)
+    turn = (from.x - point.x) * (to.y - point.y) - (from.y - point.y) * (to.x - point.x)
+    if from.y <= point.y < to.y and turn > 0 { winding += 1 }
+    if to.y <= point.y < from.y and turn < 0 { winding -= 1 }
+  }
+
+  if winding == 0 { :outside } else { :inside }
+}
+
+// Whether the lines show that the shape is wholly on one side. A shape that meets no edge is all on
+// the same side, so one of its points tells which.
+pub fn Outline.confirms_side(self, side: Side, shape: Shape, lines: [Line]) -> Bool {
+  claim if result { @has_on_side(side, shape) }
+
+  for index in 0..@corners.size {
+    invariant is_fenced(self, shape, lines, index)
+
+    if not lines.any(line => line.separates(shape, @edge(index))) { return false }
+  }
+
+  proof stays_on_one_side(self, shape, lines)
+  @side_of(shape.anchor()) == side
+}

@@ -1,0 +1,46 @@
+import ./geometry { Coordinate, Ellipse }
+
+fn outline_of(corners: [(Coordinate, Coordinate)]) -> Outline {
+  Outline { corners: corners.map(((x, y)) => Point(x, y)) }
+}
+
+fn circle(x: Coordinate, y: Coordinate, radius: geometry.Radius) -> Shape {
+  :ellipse(Ellipse { center: Point(x, y), rx: radius, ry: radius })
+}
+
+// The four sides of a square around (x, y).
+fn fence(x: Coordinate, y: Coordinate, reach: Coordinate) -> List<Line> {
+  [
+    Line { a: 1, b: 0, c: x + reach },
+    Line { a: -1, b: 0, c: reach - x },
+    Line { a: 0, b: 1, c: y + reach },
+    Line { a: 0, b: -1, c: reach - y },
+  ]
+}
+
+fn cup() -> Outline {
+  outline_of([(0, 0), (20, 0), (20, 40), (40, 40), (40, 0), (60, 0), (60, 60), (0, 60)])
+}
+
+test "the hollow of a concave outline is outside it, whichever way it runs" {
+  var outline = cup()
+  if each(false, true) { outline = Outline { corners: outline.corners.reversed() } }
+  expect outline.confirms_side(:outside, circle(30, 20, 8), fence(30, 20, 9))
+  expect outline.confirms_side(:inside, circle(10, 40, 8), fence(10, 40, 9))
+}
+
+test "a shape that meets no edge can still be on the wrong side" {
+  expect not cup().confirms_side(:outside, circle(10, 40, 8), fence(10, 40, 9))
+  expect not cup().confirms_side(:inside, circle(30, 20, 8), fence(30, 20, 9))
+}
+
+test "a shape that grazes an outline, or swallows it, is on neither side" {
+  side = each(Side.all)
+  expect not cup().confirms_side(side, circle(30, 20, 10), fence(30, 20, each(9, 10, 11)))
+  expect not cup().confirms_side(side, circle(30, 20, 99), fence(30, 20, 100))
+}
+
+test "the middle of a star that's drawn in one stroke is inside it" {
+  star = outline_of([(50, 0), (80, 100), (0, 35), (100, 35), (20, 100)])
+  expect star.side_of(Point(50, 50)) == :inside
+}
