@@ -1,0 +1,106 @@
+// A page to be lettered, and the ellipse that each block of text gets.
+import json { Json }
+import ./geometry { Ellipse, Length, Point, Radius, Spot, square }
+import ./outline { Outline }
+
+pub type Direction = left_to_right | right_to_left
+pub type Margin = Int where 0 <= it <= geometry.max_coordinate
+
+// A tail's corners are rounded to whole units, which takes this much room.
+pub const min_detail = 4
+pub type Detail = Int where min_detail <= it <= geometry.max_coordinate
+
+// The defaults suit a page that's about 1,000 units wide.
+pub data Style {
+  padding: Margin = 4,      // Added to each side of a block of text.
+  spacing: Margin = 8,      // The clear space that the search would like around a balloon.
+  tail_width: Detail = 16,  // The most that a tail's base may measure.
+  tail_gap: Detail = 12,    // The most that a tail may stop short by.
+}
+
+Direction is Json
+Style is Json
+
+// Panels and faces are numbered from 1, in the order that the file lists them.
+pub data Panel { number: Size, outline: Outline }
+
+pub data Speech {
+  id: Text,
+  turn: Int,
+  panel: Panel,
+  speaker: Point,
+  text: Text,
+  width: Length,
+  height: Length,
+  rx: Radius,
+  ry: Radius,
+} where width * width <= 2 * rx * rx and height * height <= 2 * ry * ry
+
+// Faces belong to the page, since one may break out of its panel. Speeches are sorted by turn.
+pub data Page {
+  direction: Direction,
+  style: Style,
+  panels: List<Panel>,
+  faces: List<Outline>,
+  speeches: List<Speech>,
+}
+
+// How messages refer to the speech.
+pub fn Speech.name(self) -> Text { json.quote(@id) }
+
+// The ellipse of least area around a block has radii of its sides over √2. This rounds that up.
+pub fn radius_for(side: Length, padding: Margin) -> Radius {
+  claim square(side + 2 * padding) <= 2 * square(result)
+
+  padded = side + 2 * padding
+  max((padded * padded / 2).isqrt() + 1, min_detail)
+}
+
+// The ellipse covers every spot of the speech's block of text, when that's centered in it.
+pub spec fn Speech.fits_in(self, ellipse: Ellipse) -> Bool {
+  every spot: Spot {
+    if @block_covers(ellipse.center, spot) { ellipse.covers(spot) }
+  }
+}
+
+pub spec fn Speech.block_covers(self, center: Point, spot: Spot) -> Bool {
+  spot.scale > 0
+    and -@width * spot.scale <= 2 * (spot.x - center.x * spot.scale) <= @width * spot.scale
+    and -@height * spot.scale <= 2 * (spot.y - center.y * spot.scale) <= @height * spot.scale
+}
+
+pub fn Speech.ellipse_at(self, center: Point) -> Ellipse { Ellipse { center, rx: @rx, ry: @ry } }
+
+pub proof fn text_fits(speech: Speech, ellipse: Ellipse) {
+  require ellipse.rx == speech.rx, ellipse.ry == speech.ry
+  claim speech.fits_in(ellipse)
+
+  prove every spot: Spot {
+    if speech.block_covers(ellipse.center, spot) { ellipse.covers(spot) }
+  } by {
+    takes_half(
+      spot.x - ellipse.center.x * spot.scale,
+      spot.scale,
+      speech.width,
+      speech.rx,
+      speech.ry,
+    )
+    takes_half(
+      spot.y - ellipse.center.y * spot.scale,
+      spot.scale,
+      speech.height,
+      speech.ry,
+      speech.rx,
+    )
+  }
+}
+
+// Each axis takes up at most half of what the ellipse's equation allows.
+proof fn takes_half(offset: Int, scale: Int, side: Int, radius: Int, other_radius: Int) {
+  require -side * scale <= 2 * offset <= side * scale, square(side) <= 2 * square(radius)
+  claim 2 * square(offset * other_radius) <= square(radius * other_radius * scale)
+
+  mul_nonnegative(side * scale - 2 * offset, side * scale + 2 * offset)
+  mul_monotonic(square(side), 2 * square(radius), square(scale))
+  mul_monotonic(2 * square(offset), square(radius * scale), square(other_radius))
+}

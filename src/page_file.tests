@@ -1,0 +1,41 @@
+import ./samples { page_of, page_text, panel, rectangle, speech }
+
+fn square_panel(speeches: [Text]) -> Text { panel(rectangle(0, 0, 300, 300), speeches) }
+fn said(id: Str, turn: Int) -> Text { speech(id, turn, (92, 42), (50, 50)) }
+
+fn refusal(source: Str) -> Text {
+  _ = parse(source) catch e { return e.reason }
+  "accepted"
+}
+
+test "speeches are sorted by turn, and get the least ellipse around their padded text" {
+  speeches = page_of([square_panel([said("b", 7), said("a", -2)])]).speeches
+  expect speeches.map(each_one => each_one.id) == ["a", "b"]
+  expect (speeches[0].rx, speeches[0].ry) == (71, 36)
+}
+
+test "a radius is the least that will do" (side: Length, padding: page.Margin) {
+  radius = radius_for(side, padding)
+  expect radius == page.min_detail or 2 * (radius - 1).pow(2) < (side + 2 * padding).pow(2)
+}
+
+test "a conversation with no clear order is refused" {
+  expect refusal(page_text([square_panel([said("a", 1), said("a", 2)])]))
+    == `two speeches have the id "a"`
+  expect refusal(page_text([square_panel([said("a", 1), said("b", 1)])]))
+    == `"a" and "b" both have turn 1`
+  expect refusal(page_text([square_panel([said("a", 2)]), square_panel([said("b", 1)])]))
+    == `"b" is spoken before "a", but is in a later panel`
+}
+
+test "a misspelled field can't leave faces unprotected" {
+  expect refusal(`{"panels":[]}`).contains("faces")
+  expect refusal(`{"panels":[],"faces":[],"face":[]}`).contains("face")
+}
+
+test "a bad number or outline is refused, with its place" {
+  expect refusal(page_text([], ["[[0,0],[1,1]]"])).contains("needs at least three corners")
+  expect refusal(page_text([], [rectangle(0, 0, 1_000_001, 1)])).contains("faces[0].outline[1]")
+  expect refusal(page_text([], ["[[0,0],[1.5,1],[0,1]]"])).contains("faces[0].outline[1]")
+  expect refusal(page_text([square_panel([speech("a", 1, (0, 5), (0, 0))])])).contains("width")
+}
