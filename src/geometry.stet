@@ -81,9 +81,42 @@ pub spec fn are_apart(first: Shape, second: Shape) -> Bool {
   every spot: Spot { not (first.covers(spot) and second.covers(spot)) }
 }
 
+pub spec fn Point.is_within(self, distance: Int, spot: Spot) -> Bool {
+  square(spot.x - @x * spot.scale) + square(spot.y - @y * spot.scale)
+    <= square(distance * spot.scale)
+}
+
+pub spec fn Point.is_near(self, distance: Int, shape: Shape) -> Bool {
+  any spot: Spot { shape.covers(spot) and @is_within(distance, spot) }
+}
+
 pub spec fn Spot.is_before(self, line: Line) -> Bool { line.a * @x + line.b * @y < line.c * @scale }
 
 fn squared(n: Int) -> i128 { i128(n) * n }
+
+pub fn Point.distance_squared(self, other: Point) -> Int {
+  (other.x - @x) * (other.x - @x) + (other.y - @y) * (other.y - @y)
+}
+
+// Twice the triangle's area, which is positive if its corners run clockwise.
+pub fn turn(a: Point, b: Point, c: Point) -> Int {
+  (b.x - a.x) * (c.y - a.y) - (b.y - a.y) * (c.x - a.x)
+}
+
+// Whether some of the segment is within `distance` of this point.
+pub fn Point.reaches_segment(self, distance: Length, from: Point, to: Point) -> Bool {
+  claim if result { @is_near(distance, segment(from, to)) }
+
+  proof near_an_end(self, distance, from, to)
+  if min(@distance_squared(from), @distance_squared(to)) <= distance * distance { return true }
+
+  length_squared = from.distance_squared(to)
+  along = (@x - from.x) * (to.x - from.x) + (@y - from.y) * (to.y - from.y)
+  proof near_the_middle(self, distance, from, to, along, length_squared)
+  0 < along < length_squared and squared(turn(from, to, self)) <= squared(distance) * length_squared
+}
+
+pub fn Ellipse.top(self) -> Int { @center.y - @ry }
 
 pub fn Ellipse.contains(self, point: Point) -> Bool {
   claim result == @covers(point.spot())

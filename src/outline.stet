@@ -1,5 +1,5 @@
 // The outlines of panels and faces. They may be concave, and may run in either direction.
-import ./geometry { Line, Point, Shape, Spot, segment }
+import ./geometry { Length, Line, Point, Shape, Spot, segment }
 
 part proofs/outline
 
@@ -50,6 +50,23 @@ pub spec fn Outline.has_on_side(self, side: Side, shape: Shape) -> Bool {
   }) and every index in 0..@corners.size { geometry.are_apart(shape, @edge(index)) }
 }
 
+pub spec fn Outline.is_near(self, distance: Int, point: Point) -> Bool {
+  any index in 0..@corners.size { point.is_near(distance, @edge(index)) }
+}
+
+pub fn Outline.passes_within(self, distance: Length, point: Point) -> Bool {
+  claim if result { @is_near(distance, point) }
+
+  for index, corner in @corners {
+    if point.reaches_segment(distance, corner, @corner_after(index)) {
+      prove point.is_near(distance, @edge(index))
+      return true
+    }
+  }
+
+  false
+}
+
 // A point on the outline itself may be given either side.
 pub fn Outline.side_of(self, point: Point) -> Side {
   claim result == @side_of_spot(point.spot())
@@ -59,7 +76,7 @@ pub fn Outline.side_of(self, point: Point) -> Side {
     invariant winding == @crossings(point.spot(), index)
 
     to = @corner_after(index)
-    turn = (from.x - point.x) * (to.y - point.y) - (from.y - point.y) * (to.x - point.x)
+    turn = geometry.turn(point, from, to)
     if from.y <= point.y < to.y and turn > 0 { winding += 1 }
     if to.y <= point.y < from.y and turn < 0 { winding -= 1 }
   }

@@ -36,14 +36,14 @@ pub data Speech {
   ry: Radius,
 } where width * width <= 2 * rx * rx and height * height <= 2 * ry * ry
 
-// Faces belong to the page, since one may break out of its panel. Speeches are sorted by turn.
+// Faces belong to the page, since one may break out of its panel.
 pub data Page {
   direction: Direction,
   style: Style,
   panels: List<Panel>,
   faces: List<Outline>,
   speeches: List<Speech>,
-}
+} where every i in 1..speeches.size { speeches[i - 1].turn < speeches[i].turn }
 
 // How messages refer to the speech.
 pub fn Speech.name(self) -> Text { json.quote(@id) }

@@ -66,3 +66,67 @@ proof fn dot_is_less(a: Int, b: Int, limit: Int, x: Int, y: Int, radius: Int) {
   prove square(a * x + b * y) < square(limit * radius)
   product_grows(limit * radius, limit * radius, a * x + b * y, a * x + b * y)
 }
+
+// The spot on a segment that gives these weights to its ends.
+spec fn blend(from: Point, from_weight: Int, to: Point, to_weight: Int) -> Spot {
+  Spot {
+    x: from_weight * from.x + to_weight * to.x,
+    y: from_weight * from.y + to_weight * to.y,
+    scale: from_weight + to_weight,
+  }
+}
+
+proof fn near_a_blend(
+  point: Point,
+  distance: Int,
+  from: Point,
+  from_weight: Int,
+  to: Point,
+  to_weight: Int,
+) {
+  require from_weight >= 0, to_weight >= 0, from_weight + to_weight > 0
+  claim if point.is_within(distance, blend(from, from_weight, to, to_weight)) {
+    point.is_near(distance, segment(from, to))
+  }
+
+  spot = blend(from, from_weight, to, to_weight)
+  prove Triangle { a: from, b: to, c: to }.blends_to(
+    Weights { a: from_weight, b: to_weight, c: 0 },
+    spot,
+  )
+  prove segment(from, to).covers(spot)
+}
+
+proof fn near_an_end(point: Point, distance: Int, from: Point, to: Point) {
+  claim if point.is_within(distance, from.spot()) or point.is_within(distance, to.spot()) {
+    point.is_near(distance, segment(from, to))
+  }
+
+  near_a_blend(point, distance, from, 1, to, 0)
+  near_a_blend(point, distance, from, 0, to, 1)
+}
+
+// The nearest spot is the foot of the perpendicular, `along / whole` of the way down the segment.
+proof fn near_the_middle(
+  point: Point,
+  distance: Int,
+  from: Point,
+  to: Point,
+  along: Int,
+  whole: Int,
+) {
+  require whole == from.distance_squared(to)
+  require along == (point.x - from.x) * (to.x - from.x) + (point.y - from.y) * (to.y - from.y)
+  claim if 0 < along < whole and square(turn(from, to, point)) <= square(distance) * whole {
+    point.is_near(distance, segment(from, to))
+  }
+
+  area = turn(from, to, point)
+  if 0 < along < whole and square(area) <= square(distance) * whole {
+    foot = blend(from, whole - along, to, along)
+    prove square(foot.x - point.x * whole) + square(foot.y - point.y * whole)
+      == square(area) * whole
+    mul_monotonic(square(area), square(distance) * whole, whole)
+    near_a_blend(point, distance, from, whole - along, to, along)
+  }
+}

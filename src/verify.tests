@@ -1,0 +1,88 @@
+import ./geometry { Coordinate, Line }
+import ./rules { Evidence }
+import ./samples { page_of, panel, rectangle, speech }
+
+// Two speakers stand side by side, at x = 100 and x = 300.
+fn duet(more_faces: [Text] = [], direction: Str = "left_to_right", top: Int = 0) -> Page {
+  speeches = [speech("a", 1, (92, 42), (100, 200)), speech("b", 2, (92, 42), (300, 200))]
+  var faces: List<Text> = [rectangle(70, 150, 130, 220), rectangle(270, 150, 330, 220)]
+  faces.extend(more_faces)
+  page_of([panel(rectangle(0, top, 400, 300), speeches)], faces, direction)
+}
+
+// A balloon straight above a speaker, with a box around it for evidence.
+fn balloon_above(id: Str, x: Coordinate) -> Balloon {
+  lines: List<Line> = [
+    Line { a: 1, b: 0, c: x + 72 },
+    Line { a: -1, b: 0, c: 72 - x },
+    Line { a: 0, b: 1, c: 149 },
+    Line { a: 0, b: 1, c: 299 },
+    Line { a: 0, b: -1, c: -23 },
+  ]
+
+  Balloon {
+    id,
+    ellipse: Ellipse { center: Point(x, 60), rx: 71, ry: 36 },
+    tail: Tail { base: [Point(x - 8, 90), Point(x + 8, 90)], tip: Point(x, 144) },
+    evidence: Evidence { ellipse: lines, tail: lines },
+  }
+}
+
+fn by_hand() -> List<Balloon> { [balloon_above("a", 100), balloon_above("b", 300)] }
+
+fn faults_after(change: fn(edit Balloon)) -> List<Fault> {
+  var layout = by_hand()
+  change(edit layout[1])
+  faults(duet(), layout)
+}
+
+test "a layout that was worked out by hand passes" { expect faults(duet(), by_hand()) == [] }
+
+test "every speech needs its own balloon, at its full size" {
+  expect faults(duet(), by_hand()[..1]) == [:wrong_count]
+  expect faults_after(balloon => balloon.id = "a") == [:flawed(1, :missing)]
+  expect faults_after(balloon => balloon.ellipse.rx = 70) == [:flawed(1, :wrong_size)]
+}
+
+test "a tail has to be narrow, attached, on target and long enough" {
+  corner = each(Point(291, 90), Point(300, 97), Point(308, 90))
+  expect faults_after(balloon => balloon.tail.base[0] = corner) == [:flawed(1, :tail_malformed)]
+  tip = each(Point(302, 144), Point(300, 137))
+  expect faults_after(balloon => balloon.tail.tip = tip) == [:flawed(1, :tail_misaimed)]
+  expect faults_after(balloon => balloon.tail.tip = Point(301, 138)) == []
+}
+
+test "a graze of a face or a border is a fault, and so is a face that's wholly hidden" {
+  expect faults_after(balloon => balloon.tail.tip = Point(300, 150))
+    == [:flawed(1, :covers_face(:tail, 1))]
+  face = each("[[171,60],[190,50],[190,70]]", "[[99,59],[101,59],[100,61]]")
+  expect faults(duet([face]), by_hand()) == [:flawed(0, :covers_face(:ellipse, 2))]
+  expect faults(duet(top: 24), by_hand()).has(:flawed(0, :leaves_panel(:ellipse)))
+}
+
+test "good geometry doesn't pass without evidence" {
+  expect faults_after(balloon => balloon.evidence.tail.clear())
+    == [:flawed(1, :leaves_panel(:tail)), :flawed(1, :touches(:tail, 0, :ellipse))]
+}
+
+test "crossed tails are a fault" {
+  var layout = by_hand()
+  layout[0].tail.tip = Point(260, 140)
+  layout[1].tail.tip = Point(180, 140)
+  layout[1].evidence.tail.push(Line { a: -1, b: 0, c: -175 })
+  layout[1].evidence.ellipse.push(Line { a: -1, b: 1, c: -150 })
+  expect faults(duet(), layout).has(:flawed(1, :touches(:tail, 0, :tail)))
+}
+
+test "a row is read in the page's direction" {
+  expect faults(duet(direction: "right_to_left"), by_hand()) == [:flawed(1, :out_of_order(0))]
+}
+
+test "a later balloon starts no higher, and goes back only on a new row" {
+  first = Ellipse { center: Point(0, 0), rx: 20, ry: 10 }
+  (x, y, is_later) = each((50, 0, true), (50, -1, false), (-50, 9, false), (-50, 10, true))
+  expect rules.reads_before(:left_to_right, first, Ellipse { ..first, center: Point(x, y) })
+    == is_later
+  expect rules.reads_before(:right_to_left, first, Ellipse { ..first, center: Point(-x, y) })
+    == is_later
+}
