@@ -18,6 +18,8 @@ pub fn Outline.edge(self, index: Size) -> Shape {
   segment(@corners[index], @corner_after(index))
 }
 
+pub fn Outline.edges(self) -> List<Shape> { List.filled_by(@corners.size, index => @edge(index)) }
+
 pub spec data Vector { x: Int, y: Int }
 
 // Where a corner is from the spot, magnified by the spot's scale.

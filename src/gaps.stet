@@ -1,0 +1,73 @@
+// Measures the space between shapes in floating point. It guides the search and suggests evidence,
+// but no verdict rests on it.
+import vectors { Vec2, vec2 }
+import ./geometry { Point, Shape, Triangle }
+
+pub type Vector = Vec2<F64>
+
+pub fn vector(point: Point) -> Vector { vec2(F64(point.x), F64(point.y)) }
+
+pub fn rounded(number: F64) -> Int {
+  number.round().to_int() else panic("a page's numbers are finite")
+}
+
+// Returns none for a position that's beyond the range of coordinates.
+pub fn nearest_point(position: Vector) -> Point? {
+  Point(
+    try geometry.Coordinate.of(rounded(position.x)),
+    try geometry.Coordinate.of(rounded(position.y)),
+  )
+}
+
+// An empty band between two shapes. `direction` leads across it from the first to the second.
+// A negative width says how far the second would have to move that way to get clear.
+pub data Gap { direction: Vector, width: F64 }
+
+// The point of a shape that's furthest along a direction, which must not be zero.
+pub fn furthest(shape: Shape, direction: Vector) -> Vector {
+  match shape {
+    :ellipse(ellipse) => {
+      radii = vec2(F64(ellipse.rx), F64(ellipse.ry))
+      stretched = direction.times(radii)
+      vector(ellipse.center) + stretched.times(radii).scale(1.0 / stretched.length())
+    }
+    :triangle(Triangle { a, b, c }) => {
+      var best = vector(a)
+      for corner in [vector(b), vector(c)] {
+        if corner.dot(direction) > best.dot(direction) { best = corner }
+      }
+
+      best
+    }
+  }
+}
+
+fn middle(shape: Shape) -> Vector {
+  match shape {
+    :ellipse(ellipse) => vector(ellipse.center)
+    :triangle(Triangle { a, b, c }) => (vector(a) + vector(b) + vector(c)).scale(1.0 / 3.0)
+  }
+}
+
+pub const usual_precision = 0.05
+
+// Finds the widest gap to within `precision`, but stops at any that's `enough`.
+//
+// The best direction is within a quarter turn of the one between the shapes' middles. For convex
+// shapes, the step between their facing points leans toward it, so each try halves the arc.
+pub fn between(first: Shape, second: Shape, enough: F64, precision: F64 = usual_precision) -> Gap {
+  var direction = (middle(second) - middle(first)).normalize() else vec2(1.0, 0.0)
+  var low = vec2(direction.y, -direction.x), high = vec2(-direction.y, direction.x), arc = 2.0
+  var best = Gap { direction, width: -F64.infinity() }
+  loop {
+    step = furthest(second, direction.scale(-1.0)) - furthest(first, direction)
+    if step.dot(direction) > best.width { best = Gap { direction, width: step.dot(direction) } }
+    lean = direction.cross(step)
+    if best.width >= enough or lean.abs() * arc < precision { return best }
+
+    if lean > 0.0 { low = direction } else { high = direction }
+    sum = low + high
+    direction = sum.scale(1.0 / sum.length())
+    arc /= 2.0
+  }
+}
