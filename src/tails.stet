@@ -1,0 +1,87 @@
+// Draws the tail for a balloon at a given place: a straight triangle that aims at the speaker.
+import vectors { vec2 }
+import ./gaps { Vector, nearest_point, vector }
+import ./geometry { Ellipse, Point }
+import ./outline { Outline }
+import ./page { Page, Speech, Style }
+import ./rules { Tail }
+import ./verify
+
+// A tail can't go all the way to a speaker who's in a face or off the panel. `barriers` are the
+// outlines that it has to stop at.
+pub type Target { speaker: Point, barriers: List<Outline> }
+
+pub fn Target.new(page: Page, speech: Speech) -> Target {
+  var barriers = page.faces.filter(face => face.side_of(speech.speaker) == :inside)
+  border = speech.panel.outline
+  if border.side_of(speech.speaker) == :outside { barriers.push(border) }
+  Target { speaker: speech.speaker, barriers }
+}
+
+pub data Aim {
+  tail: Tail?,     // None if there's no room for one.
+  length: F64,     // From the rim to the tip, and negative if the balloon is too close.
+  shortfall: F64,  // From the tip to the speaker.
+}
+
+pub fn Target.aim_from(self, page: Page, ellipse: Ellipse) -> Aim {
+  center = vector(ellipse.center)
+  path = vector(@speaker) - center
+  direction = path.normalize() else vec2(0.0, 1.0)
+
+  // Half of the allowed gap leaves room to round the tip either way.
+  reach = path.length() * @open_fraction(center, path) - F64(page.style.tail_gap) / 2.0
+  length = reach - 1.0 / direction.over(radii(ellipse)).length()
+  var tail = pointing(ellipse, direction, reach, page.style)
+  if length <= 0.0 or (tail is some(drawn) and not verify.is_attached(page, ellipse, drawn)) {
+    tail = none
+  }
+
+  Aim { tail, length, shortfall: path.length() - reach }
+}
+
+// How much of the path comes before the first barrier.
+fn Target.open_fraction(self, start: Vector, path: Vector) -> F64 {
+  var fraction = 1.0
+  for barrier in @barriers {
+    for index, corner in barrier.corners {
+      offset = vector(corner) - start
+      edge = vector(barrier.corner_after(index)) - vector(corner)
+      slant = path.cross(edge)
+      if slant == 0.0 or not (0.0 <= offset.cross(path) / slant <= 1.0) { continue }
+      hit = offset.cross(edge) / slant
+      if 0.0 <= hit < fraction { fraction = hit }
+    }
+  }
+
+  fraction
+}
+
+fn radii(ellipse: Ellipse) -> Vector { vec2(F64(ellipse.rx), F64(ellipse.ry)) }
+
+fn pointing(ellipse: Ellipse, direction: Vector, reach: F64, style: Style) -> Tail? {
+  center = vector(ellipse.center)
+
+  // Rounding the corners can add up to two units to the base.
+  width = F64(min(style.tail_width - 2, min(ellipse.rx, ellipse.ry)))
+  left = direction.perpendicular().scale(width / 2.0)
+  right = left.scale(-1.0)
+  root = direction.scale(min(to_rim(ellipse, left, direction), to_rim(ellipse, right, direction)))
+
+  // Rounding toward the center keeps a corner inside the ellipse.
+  Tail {
+    base: [
+      try nearest_point(center + (root + left).map(value => value.trunc())),
+      try nearest_point(center + (root + right).map(value => value.trunc())),
+    ],
+    tip: try nearest_point(center + direction.scale(reach)),
+  }
+}
+
+// The distance to the rim from a point inside the ellipse, given by its offset from the center.
+fn to_rim(ellipse: Ellipse, offset: Vector, direction: Vector) -> F64 {
+  start = offset.over(radii(ellipse))
+  step = direction.over(radii(ellipse))
+  discriminant = start.dot(step).powi(2) + step.length_squared() * (1.0 - start.length_squared())
+  (discriminant.sqrt() - start.dot(step)) / step.length_squared()
+}

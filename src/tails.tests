@@ -1,0 +1,39 @@
+import ./samples { page_of, panel, rectangle, speech }
+
+type Position = Int where -900 <= it <= 900
+type TextSide = Int where 1 <= it <= 200
+
+fn scene(speaker: (Int, Int), size: (Int, Int) = (92, 42)) -> Page {
+  page_of(
+    [panel(rectangle(-999, -999, 999, 999), [speech("a", 1, size, speaker)])],
+    [rectangle(-30, -30, 30, 30)],
+  )
+}
+
+fn aim(page: Page, center: Point) -> Aim {
+  Target(page, page.speeches[0]).aim_from(page, page.speeches[0].ellipse_at(center))
+}
+
+test "a tail stops short of a face, a bare speaker or the panel's border" {
+  expect aim(scene((0, 10)), Point(0, -200)).tail?.tip == Point(0, -36)
+  expect aim(scene((0, -100)), Point(0, -200)).tail?.tip == Point(0, -106)
+  expect aim(scene((2000, -200)), Point(0, -200)).tail?.tip == Point(993, -200)
+}
+
+test "a balloon that sits on its speaker has no tail" {
+  expect aim(scene((200, 200)), Point(200, each(200, 160))).tail is none
+}
+
+test "wherever there's room for a tail, it's one that the check accepts" (
+  x: Position,
+  y: Position,
+  width: TextSide,
+  height: TextSide,
+) {
+  page = scene(each((0, 10), (30, 30), (300, 0), (1500, 0)), (width, height))
+  aimed = aim(page, Point(x, y))
+  if aimed.length >= 3.0 { expect aimed.tail is not none }
+  if aimed.tail is some(tail) {
+    expect verify.is_aimed(page, page.speeches[0], Point(x, y), tail.tip)
+  }
+}
