@@ -25,6 +25,9 @@ pub type Shape = ellipse(Ellipse) | triangle(Triangle)
 // The line ax + by = c. What has a lower ax + by is before it, and the rest is beyond it.
 pub data Line { a: Coefficient, b: Coefficient, c: Offset }
 
+// The whole points in a rectangle, with its sides. It's empty if a pair of sides is reversed.
+pub data Bounds { left: Int, top: Int, right: Int, bottom: Int }
+
 Ellipse is Json
 Line is Json
 
@@ -165,4 +168,40 @@ pub fn Line.separates(self, near: Shape, far: Shape) -> Bool {
   proof all_before(near, self)
   proof all_before(far, @flipped())
   near.is_before(self) and far.is_before(@flipped())
+}
+
+pub fn Bounds.has(self, point: Point) -> Bool {
+  @left <= point.x <= @right and @top <= point.y <= @bottom
+}
+
+pub fn Bounds.around(points: [Point]) -> Bounds {
+  require not points.is_empty()
+  claim every point in points { result.has(point) }
+
+  var left: Int = points[0].x, right = left, top: Int = points[0].y, bottom = top
+  for point in points {
+    left = min(left, point.x)
+    right = max(right, point.x)
+    top = min(top, point.y)
+    bottom = max(bottom, point.y)
+  }
+
+  Bounds { left, top, right, bottom }
+}
+
+pub fn Shape.bounds(self) -> Bounds {
+  match self {
+    :ellipse(Ellipse { center, rx, ry }) => Bounds {
+      left: center.x - rx,
+      top: center.y - ry,
+      right: center.x + rx,
+      bottom: center.y + ry,
+    }
+    :triangle(Triangle { a, b, c }) => Bounds.around([a, b, c])
+  }
+}
+
+// Whatever is in these bounds is at least this far from whatever is in the other.
+pub fn Bounds.gap_to(self, other: Bounds) -> Int {
+  max(max(other.left - @right, @left - other.right), max(other.top - @bottom, @top - other.bottom))
 }

@@ -1,0 +1,36 @@
+import ./geometry { Coordinate }
+import ./samples { page_of, panel, rectangle, speech }
+
+fn duet() -> Page {
+  speeches = [speech("a", 1, (92, 42), (100, 300)), speech("b", 2, (92, 42), (300, 300))]
+  faces = [rectangle(70, 250, 130, 320), rectangle(270, 250, 330, 320)]
+  page_of([panel(rectangle(0, 0, 400, 400), speeches)], faces)
+}
+
+fn placed(index: Size, x: Coordinate, y: Coordinate) -> Placement {
+  Scene(duet(), duet().speeches[index]).place(duet(), Point(x, y))
+}
+
+test "a shorter tail costs less, until it's a stub" {
+  expect placed(0, 100, 170).score.cost < placed(0, 100, 100).score.cost
+  expect placed(0, 100, 170).score.cost < placed(0, 100, 200).score.cost
+}
+
+test "a fault is deeper the further that a balloon is out of its panel" {
+  expect placed(0, 100, 37).score.faults == 0
+  depths = [36, 10, -10, -200].map(y => placed(0, 100, y).score.depth)
+  expect 0.0 < depths[0] < depths[1] < depths[2] < depths[3]
+}
+
+test "balloons that have swapped sides have crossed tails and the wrong order" {
+  expect score_pair(duet(), placed(0, 100, 60), placed(1, 300, 60)).faults == 0
+  expect score_pair(duet(), placed(0, 300, 60), placed(1, 100, 60)).faults == 2
+}
+
+test "disorder is positive just when the order is wrong" (
+  direction: Direction,
+  first: Ellipse,
+  second: Ellipse,
+) {
+  expect (disorder(direction, first, second) <= 0) == rules.reads_before(direction, first, second)
+}
