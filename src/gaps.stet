@@ -20,7 +20,8 @@ pub fn nearest_point(position: Vector) -> Point? {
 }
 
 // An empty band between two shapes. `direction` leads across it from the first to the second.
-// A negative width says how far the second would have to move that way to get clear.
+// A negative width says how far the second would have to move that way to get clear, though there
+// may be a shorter way out.
 pub data Gap { direction: Vector, width: F64 }
 
 // The point of a shape that's furthest along a direction, which must not be zero.

@@ -5,10 +5,12 @@ import system
 import ./page { Page }
 import ./page_file
 import ./report { Report }
+import ./solver
 import ./verify
 
 // Places a comic page's speech balloons and their tails, and proves the result.
 type Command =
+  | solve(page: cli.File)  // print a report with the layout and its evidence, as JSON
   | check(page: cli.File, report: cli.File)  // verify a report's evidence against its page
 
 Command is cli.Cli
@@ -17,6 +19,7 @@ table Exit | code: u8 {
   done     | 0
   rejected | 1
   unusable | 2
+  gave_up  | 4
 }
 
 // A file that can't be read or understood, or output that can't be written.
@@ -42,8 +45,20 @@ fn print(text: Str) {
   io.write_stdout(text) catch e { fail Unusable { reason: "the output is incomplete: {e}" } }
 }
 
+fn solve(page: Page) -> Exit {
+  report = solver.solve(page)
+  print("{report.text()}\n")
+  :unsolved(unsolved) = report else return :done
+  for problem in unsolved.problems { complain(problem.describe()) }
+  :gave_up
+}
+
 fn check(page: Page, report: Report) -> Exit {
-  :solved(layout) = report
+  :solved(layout) = report else {
+    complain("the search gave up, so there's nothing to verify")
+    return :gave_up
+  }
+
   faults = verify.faults(page, layout.balloons)
   for fault in faults { complain("rejected: {fault.describe(page)}") }
   if not faults.is_empty() { return :rejected }
@@ -53,6 +68,7 @@ fn check(page: Page, report: Report) -> Exit {
 
 fn run(command: Command) -> Exit {
   match command {
+    :solve(page) => solve(read_page(page))
     :check(page, report) => check(read_page(page), read_report(report))
   }
 }

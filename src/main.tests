@@ -41,3 +41,14 @@ test "input that can't be used exits with 2" with scenarios {
     expect run_command("check page").exit_code == 2
   })
 }
+
+test "solve writes a report that check verifies, and the same one each time" with scenarios {
+  with_tool(() => {
+    write_file("page", monologue([rectangle(70, 130, 130, 190)]))
+    solved = run_command("solve page")
+    expect (solved.exit_code, solved.stderr) == (0, "")
+    expect run_command("solve page") == solved
+    write_file("report", solved.stdout)
+    expect run_command("check page report").exit_code == 0
+  })
+}

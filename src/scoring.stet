@@ -53,11 +53,12 @@ fn Obstacle.gap_to(self, shape: Shape, enough: F64) -> F64 {
   least
 }
 
-// An ellipse whose center is on the wrong side has its whole width to cross as well.
+// A center that's on the wrong side has to get back to the outline, and then a radius further.
 fn Obstacle.signed_gap_to(self, ellipse: Ellipse, side: Side, enough: F64) -> F64 {
   actual = if @bounds.has(ellipse.center) { @outline.side_of(ellipse.center) } else { Side.outside }
   if actual == side { return @gap_to(:ellipse(ellipse), enough) }
-  -@gap_to(:ellipse(ellipse), F64.infinity()) - 2.0 * F64(max(ellipse.rx, ellipse.ry))
+  center = geometry.segment(ellipse.center, ellipse.center)
+  -max(@gap_to(center, F64.infinity()), 0.0) - F64(max(ellipse.rx, ellipse.ry))
 }
 
 fn gap(shape: Shape, its_bounds: Bounds, other: Shape, enough: F64) -> F64 {
@@ -89,6 +90,8 @@ pub fn Scene.new(page: Page, speech: Speech) -> Scene {
   other_panels.retain(panel => panel.bounds.gap_to(border.bounds) < 0)
   Scene { speech, target: Target(page, speech), border, faces, other_panels }
 }
+
+pub fn Scene.panel_bounds(self) -> Bounds { @border.bounds }
 
 // The space that a balloon would like around it. A tail makes do with half.
 fn spacing(page: Page) -> F64 { F64(page.style.spacing) + 2.0 * min_gap }

@@ -34,3 +34,8 @@ test "disorder is positive just when the order is wrong" (
 ) {
   expect (disorder(direction, first, second) <= 0) == rules.reads_before(direction, first, second)
 }
+
+test "a balloon that's centered on the border is at fault" {
+  expect placed(1, 400, each(0..=400)).score.faults > 0
+  expect placed(1, each(200, 300), 400).score.faults > 0
+}

@@ -161,3 +161,11 @@ pub fn Fault.describe(self, page: Page) -> Text {
     :out_of_order(earlier) => "{name} isn't read after {page.speeches[earlier].name()}"
   }
 }
+
+pub fn Fault.speeches(self) -> List<Size> {
+  match self {
+    :wrong_count => []
+    :flawed(later, :touches(_, earlier, _) | :out_of_order(earlier)) => [earlier, later]
+    :flawed(index, _) => [index]
+  }
+}
