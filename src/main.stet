@@ -2,9 +2,11 @@
 import cli
 import io
 import system
+import ./drawing
 import ./page { Page }
 import ./page_file
 import ./report { Report }
+import ./rules { Balloon }
 import ./solver
 import ./verify
 
@@ -12,6 +14,7 @@ import ./verify
 type Command =
   | solve(page: cli.File)  // print a report with the layout and its evidence, as JSON
   | check(page: cli.File, report: cli.File)  // verify a report's evidence against its page
+  | draw(page: cli.File, report: cli.File)  // verify a report's layout, and print it as SVG
 
 Command is cli.Cli
 
@@ -53,16 +56,33 @@ fn solve(page: Page) -> Exit {
   :gave_up
 }
 
+fn accepts(page: Page, layout: [Balloon]) -> Bool {
+  claim if result { rules.is_valid(page, layout) }
+
+  faults = verify.faults(page, layout)
+  for fault in faults { complain("rejected: {fault.describe(page)}") }
+  faults.is_empty()
+}
+
 fn check(page: Page, report: Report) -> Exit {
+  claim if succeeds and result == :done {
+    report is :solved(layout) and rules.is_valid(page, layout.balloons)
+  }
+
   :solved(layout) = report else {
     complain("the search gave up, so there's nothing to verify")
     return :gave_up
   }
 
-  faults = verify.faults(page, layout.balloons)
-  for fault in faults { complain("rejected: {fault.describe(page)}") }
-  if not faults.is_empty() { return :rejected }
+  if not accepts(page, layout.balloons) { return :rejected }
   print("verified: {layout.balloons.size.with_noun("balloon", "balloons")}, and every rule holds\n")
+  :done
+}
+
+fn draw(page: Page, report: Report) -> Exit {
+  :solved(layout) = report else fail Unusable { reason: "the report has no layout to draw" }
+  if not accepts(page, layout.balloons) { return :rejected }
+  print("{drawing.svg(page, layout.balloons).text()}\n")
   :done
 }
 
@@ -70,6 +90,7 @@ fn run(command: Command) -> Exit {
   match command {
     :solve(page) => solve(read_page(page))
     :check(page, report) => check(read_page(page), read_report(report))
+    :draw(page, report) => draw(read_page(page), read_report(report))
   }
 }
 

@@ -52,3 +52,18 @@ test "solve writes a report that check verifies, and the same one each time" wit
     expect run_command("check page report").exit_code == 0
   })
 }
+
+test "draw prints a verified layout with its text escaped, and no other" with scenarios {
+  with_tool(() => {
+    write_file("page", monologue().replace(`"turn"`, `"text":"<A&B>\u0000\nC","turn"`))
+    write_file("redrawn", monologue([rectangle(90, 100, 130, 120)]))
+    write_file("report", report_by_hand())
+    picture = run_command("draw page report").stdout
+    expect picture.contains(
+      "<ellipse cx='100' cy='60' rx='71' ry='36'/><polygon points='92,90 100,144 108,90'/>"
+    )
+    expect picture.contains(">&lt;A&amp;B&gt; </text>") and picture.contains(">C</text>")
+    refused = run_command("draw redrawn report")
+    expect (refused.exit_code, refused.stdout) == (1, "")
+  })
+}

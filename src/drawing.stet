@@ -1,0 +1,81 @@
+// Draws a layout as an SVG picture, with the panels and faces as guides in a group of their own.
+import markup
+import ./geometry { Bounds, Ellipse, Point }
+import ./page { Page, Speech }
+import ./rules { Balloon }
+
+const margin = 10
+
+pub fn svg(page: Page, layout: [Balloon]) -> Html {
+  require layout.size == page.speeches.size
+
+  var guides = List<Html>(), balloons = List<Html>()
+  for panel in page.panels {
+    guides.push(polygon(panel.outline.corners, "#e4ecf2", "black"))
+  }
+
+  for face in page.faces { guides.push(polygon(face.corners, "#f7d7b5", "#b5762f")) }
+  for index, speech in page.speeches {
+    guides.push("<circle cx='{speech.speaker.x}' cy='{speech.speaker.y}' r='3' fill='#c0392b'/>\n")
+    words = lettering(speech, layout[index].ellipse.center)
+    balloons.push("<g><title>{printable(speech.id)}</title>{body(layout[index])}{words}</g>\n")
+  }
+
+  """
+    <svg xmlns='http://www.w3.org/2000/svg' viewBox='{view_box(page)}'>
+    <g id='guides'>
+    {guides}</g>
+    <g id='balloons' font-family='sans-serif' text-anchor='middle'>
+    {balloons}</g>
+    </svg>
+    """
+}
+
+fn view_box(page: Page) -> Text {
+  corners = page.panels.flat_map(panel => panel.outline.corners)
+  if corners.is_empty() { return "0 0 {margin} {margin}" }
+  Bounds { left, top, right, bottom } = Bounds.around(corners)
+  "{left - margin} {top - margin} {right - left + 2 * margin} {bottom - top + 2 * margin}"
+}
+
+fn pair(point: Point) -> Text { "{point.x},{point.y}" }
+
+fn polygon(corners: [Point], fill: Str, stroke: Str) -> Html {
+  "<polygon points='{corners.map(pair).join(" ")}' fill='{fill}' stroke='{stroke}'/>\n"
+}
+
+// Both shapes are outlined and then filled again, which leaves only the outline of their union.
+fn body(balloon: Balloon) -> Html {
+  Ellipse { center, rx, ry } = balloon.ellipse
+  corners = "{pair(balloon.tail.base[0])} {pair(balloon.tail.tip)} {pair(balloon.tail.base[1])}"
+  shapes: Html =
+    "<ellipse cx='{center.x}' cy='{center.y}' rx='{rx}' ry='{ry}'/><polygon points='{corners}'/>"
+  "<g stroke='black' stroke-width='2' stroke-linejoin='round'>{shapes}</g><g fill='white'>{shapes}</g>"
+}
+
+// A stand-in for the letterer's own type, sized by a guess at the width of a letter.
+fn lettering(speech: Speech, center: Point) -> List<Html> {
+  lines = speech.text.lines()
+  longest = lines.map(line => line.char_count()).max() else return []
+  leading = F64(speech.height) / F64(lines.size)
+  size = min(0.85 * leading, 1.5 * F64(speech.width) / F64(max(longest, 1)))
+  var rows = List<Html>()
+  for row, line in lines {
+    baseline = F64(center.y) - F64(speech.height) / 2.0 + leading * (F64(row) + 0.5) + 0.35 * size
+    rows.push(
+      "<text x='{center.x}' y='{baseline.to_fixed(1)}' font-size='{size.to_fixed(1)}'>{printable(line)}</text>"
+    )
+  }
+
+  rows
+}
+
+// XML has no way to write most control characters, even escaped.
+fn printable(text: Str) -> Text {
+  var kept = ""
+  for char in text.chars {
+    kept.push_char(if Int(char) is 0..=31 | 0xfffe | 0xffff { ' ' } else { char })
+  }
+
+  kept
+}
