@@ -120,6 +120,7 @@ pub fn Point.reaches_segment(self, distance: Length, from: Point, to: Point) -> 
 }
 
 pub fn Ellipse.top(self) -> Int { @center.y - @ry }
+pub fn Ellipse.bottom(self) -> Int { @center.y + @ry }
 
 pub fn Ellipse.contains(self, point: Point) -> Bool {
   claim result == @covers(point.spot())

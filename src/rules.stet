@@ -34,15 +34,15 @@ pub fn Balloon.lines(self, part: Part) -> [Line] {
   }
 }
 
-// The test of reading order. The second balloon either starts a new row, at or below the middle of
-// the first, or starts no higher than the first and is further along in the reading direction.
+// The test of reading order. The second balloon either starts a new row, wholly below the first, or
+// starts no higher than the first and is further along in the reading direction.
 pub fn reads_before(direction: Direction, first: Ellipse, second: Ellipse) -> Bool {
   is_further_along = match direction {
     :left_to_right => second.center.x > first.center.x
     :right_to_left => second.center.x < first.center.x
   }
 
-  second.top() >= first.center.y or (second.top() >= first.top() and is_further_along)
+  second.top() >= first.bottom() or (second.top() >= first.top() and is_further_along)
 }
 
 // The eye never has to go back up, and no two balloons can be read in either order.

@@ -103,7 +103,7 @@ pub fn Scene.place(self, page: Page, center: Point) -> Placement {
     cost: aim.length
       + stubbiness_cost * max(2.0 * F64(page.style.tail_width) - aim.length, 0.0)
       + shortfall_cost * aim.shortfall
-      + lowness_cost * F64(max(center.y + ellipse.ry - @speech.speaker.y, 0)),
+      + lowness_cost * F64(max(ellipse.bottom() - @speech.speaker.y, 0)),
   }
 
   wanted = spacing(page)
@@ -159,5 +159,5 @@ fn disorder(direction: Direction, first: Ellipse, second: Ellipse) -> Int {
     :right_to_left => first.center.x - second.center.x
   }
 
-  min(first.center.y - second.top(), max(first.top() - second.top(), 0) + max(1 - lead, 0))
+  min(first.bottom() - second.top(), max(first.top() - second.top(), 0) + max(1 - lead, 0))
 }

@@ -80,7 +80,7 @@ test "a row is read in the page's direction" {
 
 test "a later balloon starts no higher, and goes back only on a new row" {
   first = Ellipse { center: Point(0, 0), rx: 20, ry: 10 }
-  (x, y, is_later) = each((50, 0, true), (50, -1, false), (-50, 9, false), (-50, 10, true))
+  (x, y, is_later) = each((50, 0, true), (50, -1, false), (-50, 19, false), (-50, 20, true))
   expect rules.reads_before(:left_to_right, first, Ellipse { ..first, center: Point(x, y) })
     == is_later
   expect rules.reads_before(:right_to_left, first, Ellipse { ..first, center: Point(-x, y) })
