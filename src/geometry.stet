@@ -95,7 +95,7 @@ pub spec fn Point.is_near(self, distance: Int, shape: Shape) -> Bool {
 
 pub spec fn Spot.is_before(self, line: Line) -> Bool { line.a * @x + line.b * @y < line.c * @scale }
 
-fn squared(n: Int) -> i128 { i128(n) * n }
+pub fn squared(n: Int) -> i128 { i128(n) * n }
 
 pub fn Point.distance_squared(self, other: Point) -> Int {
   (other.x - @x) * (other.x - @x) + (other.y - @y) * (other.y - @y)
@@ -170,6 +170,8 @@ pub fn Line.separates(self, near: Shape, far: Shape) -> Bool {
   proof all_before(far, @flipped())
   near.is_before(self) and far.is_before(@flipped())
 }
+
+pub fn Bounds.is_empty(self) -> Bool { @left > @right or @top > @bottom }
 
 pub fn Bounds.has(self, point: Point) -> Bool {
   @left <= point.x <= @right and @top <= point.y <= @bottom

@@ -188,3 +188,34 @@ proof fn products_cancel(a: Int, b: Int, c: Int, d: Int, e: Int, f: Int, g: Int,
 proof fn sign_of_product(a: Int, b: Int) {
   claim (a * b > 0) == (product_sign(a, b) > 0) and (a * b < 0) == (product_sign(a, b) < 0)
 }
+
+pub proof fn inside_is_bounded(outline: Outline, bounds: geometry.Bounds, spot: Spot) {
+  require every corner in outline.corners { bounds.has(corner) }
+  require spot.scale == 1, outline.side_of_spot(spot) == :inside
+  claim bounds.left <= spot.x < bounds.right and bounds.top <= spot.y < bounds.bottom
+
+  if not (bounds.left <= spot.x < bounds.right and bounds.top <= spot.y < bounds.bottom) {
+    crossings_from_afar(outline, bounds, spot, outline.corners.size)
+  }
+}
+
+// A ray from the left of the bounds meets every edge that passes its level. Others meet none.
+spec fn under_ray(bounds: geometry.Bounds, spot: Spot, corner: Point) -> Int {
+  if spot.x < bounds.left and corner.y > spot.y { 1 } else { 0 }
+}
+
+proof fn crossings_from_afar(outline: Outline, bounds: geometry.Bounds, spot: Spot, count: Int) {
+  require every corner in outline.corners { bounds.has(corner) }
+  require spot.scale == 1, 1 <= count <= outline.corners.size
+  require not (bounds.left <= spot.x < bounds.right and bounds.top <= spot.y < bounds.bottom)
+  claim outline.crossings(spot, count)
+    == under_ray(bounds, spot, outline.corner_after(count - 1))
+      - under_ray(bounds, spot, outline.corners[0])
+  decreases count
+
+  if count > 1 { crossings_from_afar(outline, bounds, spot, count - 1) }
+  from = seen_from(spot, outline.corners[count - 1])
+  to = seen_from(spot, outline.corner_after(count - 1))
+  sign_of_product(from.x, to.y)
+  sign_of_product(from.y, to.x)
+}
