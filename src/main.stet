@@ -3,9 +3,10 @@ import cli
 import io
 import system
 import ./drawing
+import ./impossibility { is_impossible }
 import ./page { Page }
 import ./page_file
-import ./report { Report }
+import ./report { Report, Unsolved }
 import ./rules { Balloon }
 import ./solver
 import ./verify
@@ -18,11 +19,12 @@ type Command =
 
 Command is cli.Cli
 
-table Exit | code: u8 {
-  done     | 0
-  rejected | 1
-  unusable | 2
-  gave_up  | 4
+table Exit   | code: u8 {
+  done       | 0
+  rejected   | 1
+  unusable   | 2
+  impossible | 3
+  gave_up    | 4
 }
 
 // A file that can't be read or understood, or output that can't be written.
@@ -49,11 +51,13 @@ fn print(text: Str) {
 }
 
 fn solve(page: Page) -> Exit {
+  claim if succeeds and result == :impossible { is_impossible(page) }
+
   report = solver.solve(page)
   print("{report.text()}\n")
   :unsolved(unsolved) = report else return :done
   for problem in unsolved.problems { complain(problem.describe()) }
-  :gave_up
+  if unsolved.says_impossible() { :impossible } else { :gave_up }
 }
 
 fn accepts(page: Page, layout: [Balloon]) -> Bool {
@@ -69,14 +73,37 @@ fn check(page: Page, report: Report) -> Exit {
     report is :solved(layout) and rules.is_valid(page, layout.balloons)
   }
 
-  :solved(layout) = report else {
+  claim if succeeds and result == :impossible { is_impossible(page) }
+
+  match report {
+    :solved(layout) => {
+      if not accepts(page, layout.balloons) { return :rejected }
+      count = layout.balloons.size.with_noun("balloon", "balloons")
+      print("verified: {count}, and every rule holds\n")
+      :done
+    }
+    :unsolved(unsolved) => check_problems(page, unsolved)
+  }
+}
+
+fn check_problems(page: Page, unsolved: Unsolved) -> Exit {
+  claim if succeeds { result != :done }
+  claim if succeeds and result == :impossible { is_impossible(page) }
+
+  if not unsolved.says_impossible() {
     complain("the search gave up, so there's nothing to verify")
     return :gave_up
   }
 
-  if not accepts(page, layout.balloons) { return :rejected }
-  print("verified: {layout.balloons.size.with_noun("balloon", "balloons")}, and every rule holds\n")
-  :done
+  if unsolved.problems.any(
+    problem => problem is :impossible(claimed) and not claimed.holds_for(page)
+  ) {
+    complain("rejected: a proof of impossibility doesn't hold for this page")
+    return :rejected
+  }
+
+  print("verified: the page has no layout\n")
+  :impossible
 }
 
 fn draw(page: Page, report: Report) -> Exit {

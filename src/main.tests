@@ -67,3 +67,35 @@ test "draw prints a verified layout with its text escaped, and no other" with sc
     expect (refused.exit_code, refused.stdout) == (1, "")
   })
 }
+
+test "an impossible page names its balloons, with a proof that holds for that page alone"
+    with scenarios {
+  with_tool(() => {
+    write_file("roomy", monologue())
+    write_file("page", monologue([rectangle(50, 50, 150, 250)]))
+    solved = run_command("solve page")
+    expect solved.exit_code == 3
+    expect solved.stderr
+      == "balloons: proved impossible: \"a\" can't be placed without "
+        + "leaving the panel or covering a face\n"
+    write_file("report", solved.stdout)
+    expect run_command("check page report")
+      == CommandResult { exit_code: 3, stdout: "verified: the page has no layout\n" }
+    expect run_command("check roomy report").exit_code == 1
+    expect run_command("draw page report").exit_code == 2
+  })
+}
+
+test "a search that gives up says so, and claims nothing" with scenarios {
+  with_tool(() => {
+    // The speaker is in a strip between two faces that's too low for the balloon.
+    write_file("page", monologue([rectangle(0, 120, 200, 130), rectangle(0, 170, 200, 180)]))
+    solved = run_command("solve page")
+    expect solved.exit_code == 4
+    expect solved.stderr.starts_with(
+      `balloons: the search gave up on "a", though a layout may exist.`
+    )
+    write_file("report", solved.stdout)
+    expect run_command("check page report").exit_code == 4
+  })
+}

@@ -1,12 +1,15 @@
 // The JSON file that `solve` writes, and that the other commands read.
 import json { Json }
+import ./impossibility { Step }
+import ./page { Page }
 import ./rules { Balloon }
 
 pub type Report = solved(Layout) | unsolved(Unsolved)
 pub data Layout { balloons: List<Balloon> }
 pub data Unsolved { problems: List<Problem> } where not problems.is_empty(), "names no problem"
 
-pub type Problem = | gave_up(GaveUp)
+pub type Problem = impossible(Impossible) | gave_up(GaveUp)
+pub data Impossible { balloons: List<Text>, proof: List<Step> }
 
 // `faults` says what was wrong with the closest attempt.
 pub data GaveUp { balloons: List<Text>, faults: List<Text> }
@@ -22,12 +25,38 @@ pub fn Report.text(self) -> Text {
   json.encode(self)
 }
 
+pub fn Impossible.holds_for(self, page: Page) -> Bool {
+  claim if result { impossibility.is_impossible(page) }
+
+  named: List<Size> =
+    @balloons.filter_map(id => page.speeches.find_where(speech => speech.id == id))
+  named.size == @balloons.size and impossibility.proves(page, named, @proof)
+}
+
+pub fn Unsolved.says_impossible(self) -> Bool {
+  @problems.any(problem => problem is :impossible(_))
+}
+
 pub fn Problem.describe(self) -> Text {
   match self {
+    :impossible(impossible) => "proved impossible: {impossible.describe()}"
     :gave_up(GaveUp { balloons, faults }) =>
       "the search gave up on {names(balloons)}, though a layout may exist. "
         + "In its closest attempt, {faults.join("; ")}"
   }
+}
+
+fn Impossible.describe(self) -> Text {
+  var harms = List<Str>()
+  if @proof.any(step => step is :trespass(_, _)) {
+    harms.push("leaving the panel or covering a face")
+  } else if @proof.any(step => step is :no_room(_)) {
+    harms.push("leaving the panel")
+  }
+
+  if @proof.any(step => step is :overlap(_, _, _)) { harms.push("overlapping") }
+  if @proof.any(step => step is :disorder(_, _)) { harms.push("breaking the reading order") }
+  "{names(@balloons)} can't be placed without {harms.join(" or ")}"
 }
 
 fn names(ids: [Text]) -> Text { ids.map(id => json.quote(id)).join(", ") }

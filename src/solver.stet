@@ -1,7 +1,9 @@
 // Solves a page. The search proposes a layout, and the exact check decides.
 import ./evidence
+import ./impossibility { is_impossible }
 import ./page { Page }
-import ./report { GaveUp, Layout, Problem, Report, Unsolved }
+import ./refuter
+import ./report { GaveUp, Impossible, Layout, Problem, Report, Unsolved }
 import ./rules { Balloon, Evidence, Tail }
 import ./scoring { Placement, score_pair }
 import ./search { search }
@@ -9,11 +11,12 @@ import ./verify { Fault }
 
 pub fn solve(page: Page) -> Report {
   claim if result is :solved(layout) { rules.is_valid(page, layout.balloons) }
+  claim if result is :unsolved(unsolved) and unsolved.says_impossible() { is_impossible(page) }
 
   balloons = with_evidence(page, arrange(page))
   faults = verify.faults(page, balloons)
   if faults.is_empty() { return :solved(Layout { balloons }) }
-  :unsolved(Unsolved { problems: [give_up(page, faults)] })
+  :unsolved(Unsolved { problems: explain(page, faults) })
 }
 
 // Panels that are searched together.
@@ -60,11 +63,51 @@ fn with_evidence(page: Page, placements: [Placement]) -> List<Balloon> {
   balloons
 }
 
-fn give_up(page: Page, faults: [Fault]) -> Problem {
-  var involved = faults.flat_map(fault => fault.speeches()).sorted()
-  involved.dedup()
-  :gave_up(GaveUp {
-    balloons: involved.map(index => page.speeches[index].id),
-    faults: faults.map(fault => fault.describe(page)),
-  })
+// Gives a verdict on each panel that has faults.
+fn explain(page: Page, faults: [Fault]) -> List<Problem> {
+  claim every problem in result {
+    if problem is :impossible(_) { is_impossible(page) }
+  }
+
+  var problems = List<Problem>()
+  for in_panel in faults.chunks_by(fault => panel_of(page, fault)) {
+    problems.append(explain_panel(page, in_panel))
+  }
+
+  problems
+}
+
+fn panel_of(page: Page, fault: Fault) -> Size {
+  :flawed(speech, _) = fault else panic("the search places every speech")
+  page.speeches[speech].panel.number
+}
+
+fn explain_panel(page: Page, faults: [Fault]) -> List<Problem> {
+  claim every problem in result {
+    if problem is :impossible(_) { is_impossible(page) }
+  }
+
+  var suspects = faults.flat_map(fault => fault.speeches()).sorted()
+  suspects.dedup()
+  var proved = List<Problem>()
+  for refutation in refuter.refute(page, suspects) {
+    impossible = Impossible { balloons: ids(page, refutation.named), proof: refutation.steps }
+    if not impossible.holds_for(page) {
+      panic("the refuter only writes steps that the check accepts")
+    }
+
+    proved.push(:impossible(impossible))
+  }
+
+  if not proved.is_empty() { return proved }
+  [
+    :gave_up(GaveUp {
+      balloons: ids(page, suspects),
+      faults: faults.map(fault => fault.describe(page)),
+    }),
+  ]
+}
+
+fn ids(page: Page, speeches: [Size]) -> List<Text> {
+  speeches.map(index => page.speeches[index].id)
 }

@@ -56,3 +56,21 @@ test "a speaker who's walled in makes the search give up, on that balloon alone"
   report = solve(page_of([panel(rectangle(0, 0, 600, 400), speeches)], [ring]))
   expect report is :unsolved(Unsolved { problems: [:gave_up(GaveUp { balloons: ["b"], .. })] })
 }
+
+test "each panel that fails gets its own verdict, which leaves out the innocent" {
+  page = page_of([
+    panel(rectangle(0, 0, 400, 400), [
+      said("a", 1, (200, 300)),
+      speech("huge", 2, (400, 42), (200, 300)),
+    ]),
+    panel(rectangle(500, 0, 900, 400), [said("b", 3, (700, 300))]),
+    panel(rectangle(0, 500, 200, 600), [said("c", 4, (1, 501)), said("d", 5, (199, 599))]),
+  ])
+
+  expect solve(page) is :unsolved(Unsolved {
+    problems: [
+      :impossible(Impossible { balloons: ["huge"], .. }),
+      :impossible(Impossible { balloons: ["c", "d"], .. }),
+    ],
+  })
+}
