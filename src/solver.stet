@@ -13,26 +13,45 @@ pub fn solve(page: Page) -> Report {
   claim if result is :solved(layout) { rules.is_valid(page, layout.balloons) }
   claim if result is :unsolved(unsolved) and unsolved.says_impossible() { is_impossible(page) }
 
-  balloons = with_evidence(page, arrange(page))
+  groups = arrange(page)
+  var problems = List<Problem>()
+  for group in groups {
+    invariant are_sound(page, problems)
+
+    if not group.faults.is_empty() { problems.append(explain(page, group.excerpt, group.faults)) }
+  }
+
+  if not problems.is_empty() { return :unsolved(Unsolved { problems }) }
+
+  placements = groups.flat_map(group => group.placements).sorted_by(placement => placement.panel)
+  balloons = with_evidence(page, placements)
   faults = verify.faults(page, balloons)
   if faults.is_empty() { return :solved(Layout { balloons }) }
-  :unsolved(Unsolved { problems: explain(page, faults) })
+  :unsolved(Unsolved { problems: explain(page, page, faults) })
 }
 
-// Panels that are searched together.
-type Group { panels: List<Size>, placements: List<Placement> }
+// Panels that were searched together. `excerpt` is the page with only their speeches.
+type Group { panels: List<Size>, excerpt: Page, placements: List<Placement>, faults: List<Fault> }
 
 fn Group.new(page: Page, take panels: List<Size>) -> Group {
   speeches = page.speeches.filter(speech => panels.has(speech.panel.number))
-  Group { panels, placements: search(Page { ..page, speeches }).placements }
+  excerpt = Page { ..page, speeches }
+  placements = search(excerpt).placements
+  faults = verify.faults(excerpt, with_evidence(excerpt, placements))
+  Group { panels, excerpt, placements, faults }
 }
 
+// A failed attempt may spill out of its panel, and its neighbors aren't to blame for that.
 fn Group.collides_with(self, other: Group, page: Page) -> Bool {
-  @placements.any(mine => other.placements.any(theirs => score_pair(page, mine, theirs).faults > 0))
+  @faults.is_empty()
+    and other.faults.is_empty()
+    and @placements.any(
+      mine => other.placements.any(theirs => score_pair(page, mine, theirs).faults > 0)
+    )
 }
 
 // Searches each panel alone, and then together with any that overlap it and got in its way.
-fn arrange(page: Page) -> List<Placement> {
+fn arrange(page: Page) -> List<Group> {
   var groups = List<Group>()
   for speeches in page.speeches.chunks_by(speech => speech.panel.number) {
     var group = Group(page, [speeches[0].panel.number])
@@ -43,7 +62,7 @@ fn arrange(page: Page) -> List<Placement> {
     groups.push(group)
   }
 
-  groups.flat_map(group => group.placements).sorted_by(placement => placement.panel)
+  groups
 }
 
 fn with_evidence(page: Page, placements: [Placement]) -> List<Balloon> {
@@ -63,35 +82,21 @@ fn with_evidence(page: Page, placements: [Placement]) -> List<Balloon> {
   balloons
 }
 
-// Gives a verdict on each panel that has faults.
-fn explain(page: Page, faults: [Fault]) -> List<Problem> {
-  claim every problem in result {
+spec fn are_sound(page: Page, problems: [Problem]) -> Bool {
+  every problem in problems {
     if problem is :impossible(_) { is_impossible(page) }
   }
-
-  var problems = List<Problem>()
-  for in_panel in faults.chunks_by(fault => panel_of(page, fault)) {
-    problems.append(explain_panel(page, in_panel))
-  }
-
-  problems
 }
 
-fn panel_of(page: Page, fault: Fault) -> Size {
-  :flawed(speech, _) = fault else panic("the search places every speech")
-  page.speeches[speech].panel.number
-}
-
-fn explain_panel(page: Page, faults: [Fault]) -> List<Problem> {
-  claim every problem in result {
-    if problem is :impossible(_) { is_impossible(page) }
-  }
+// Gives a verdict on the faults of an excerpt. Any proof is checked against the whole page.
+fn explain(page: Page, excerpt: Page, faults: [Fault]) -> List<Problem> {
+  claim are_sound(page, result)
 
   var suspects = faults.flat_map(fault => fault.speeches()).sorted()
   suspects.dedup()
   var proved = List<Problem>()
-  for refutation in refuter.refute(page, suspects) {
-    impossible = Impossible { balloons: ids(page, refutation.named), proof: refutation.steps }
+  for refutation in refuter.refute(excerpt, suspects) {
+    impossible = Impossible { balloons: ids(excerpt, refutation.named), proof: refutation.steps }
     if not impossible.holds_for(page) {
       panic("the refuter only writes steps that the check accepts")
     }
@@ -102,8 +107,8 @@ fn explain_panel(page: Page, faults: [Fault]) -> List<Problem> {
   if not proved.is_empty() { return proved }
   [
     :gave_up(GaveUp {
-      balloons: ids(page, suspects),
-      faults: faults.map(fault => fault.describe(page)),
+      balloons: ids(excerpt, suspects),
+      faults: faults.map(fault => fault.describe(excerpt)),
     }),
   ]
 }

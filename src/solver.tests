@@ -74,3 +74,13 @@ test "each panel that fails gets its own verdict, which leaves out the innocent"
     ],
   })
 }
+
+test "a balloon that spills over the next panel doesn't get that panel blamed" {
+  page = page_of([
+    panel(rectangle(0, 0, 200, 200), [speech("huge", 1, (900, 400), (100, 180))]),
+    panel(rectangle(200, 0, 400, 200), [said("b", 2, (300, 180))]),
+  ])
+
+  expect solve(page)
+    is :unsolved(Unsolved { problems: [:impossible(Impossible { balloons: ["huge"], .. })] })
+}
