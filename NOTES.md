@@ -15,3 +15,10 @@
 7. The check never accepts a layout that breaks these rules, whatever evidence comes with it.
 
 ## Other rules
+- A page always gets the same report. The search's effort is counted in steps, and not in time.
+- `spacing` is a wish. In a tight panel, balloons come closer than that, but never touch.
+- The search also prefers a tail that's at least twice as long as `tail_width`, a tip near the mouth, a balloon above its speaker, and one that keeps off an inset panel.
+- A face is protected from the balloons of every panel, and balloons of overlapping panels keep clear of each other.
+- If any panel fails, the report has no layout, and has a verdict for each panel that failed. One proof makes the exit code 3, even if the search gave up elsewhere.
+- Messages number the faces from 1, in the file's order.
+- `draw` refuses a layout that `check` would reject, and shows a speech's id if it has no text.
