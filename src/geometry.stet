@@ -68,7 +68,9 @@ pub spec fn Triangle.blends_to(self, weights: Weights, spot: Spot) -> Bool {
     and spot.y == weights.a * @a.y + weights.b * @b.y + weights.c * @c.y
 }
 
-// A triangle is all the weighted averages of its corners.
+// A triangle is all the weighted averages of its corners. The weights are whole, so each rational
+// point of it is covered at some scale and all multiples of that, which is enough for two shapes
+// that share a point to share a Spot.
 pub spec fn Triangle.covers(self, spot: Spot) -> Bool {
   spot.scale > 0 and any weights: Weights { @blends_to(weights, spot) }
 }

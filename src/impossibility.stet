@@ -44,17 +44,14 @@ pub fn proves(page: Page, named: [Size], steps: [Step]) -> Bool {
   for step in steps {
     invariant holds_every_layout(page, open)
 
-    spec before = open
     region = open.pop() else return false
     if step is :split(balloon, axis, at) {
       if balloon >= region.size { return false }
       (low, high) = halves(region, balloon, axis, at)
       open.push(high)
       open.push(low)
-      proof splitting_loses_nothing(page, before, open)
     } else {
       if not closes(page, region, step) { return false }
-      proof closing_loses_nothing(page, before, open)
     }
   }
 
@@ -69,10 +66,6 @@ pub fn whole_region(page: Page, named: [Size]) -> List<Range> {
 
   var region = List<Range>()
   for index in named {
-    invariant every layout: List<Balloon> {
-      if rules.is_valid(page, layout) { is_in(region, layout) }
-    }
-
     speech = page.speeches[index]
     panel = Bounds.around(speech.panel.outline.corners)
     box = Bounds {

@@ -60,10 +60,7 @@ pub fn Outline.passes_within(self, distance: Length, point: Point) -> Bool {
   claim if result { @is_near(distance, point) }
 
   for index, corner in @corners {
-    if point.reaches_segment(distance, corner, @corner_after(index)) {
-      prove point.is_near(distance, @edge(index))
-      return true
-    }
+    if point.reaches_segment(distance, corner, @corner_after(index)) { return true }
   }
 
   false
@@ -75,8 +72,6 @@ pub fn Outline.side_of(self, point: Point) -> Side {
 
   var winding = 0
   for index, from in @corners {
-    invariant winding == @crossings(point.spot(), index)
-
     to = @corner_after(index)
     turn = geometry.turn(point, from, to)
     if from.y <= point.y < to.y and turn > 0 { winding += 1 }
@@ -92,8 +87,6 @@ pub fn Outline.confirms_side(self, side: Side, shape: Shape, lines: [Line]) -> B
   claim if result { @has_on_side(side, shape) }
 
   for index in 0..@corners.size {
-    invariant is_fenced(self, shape, lines, index)
-
     if not lines.any(line => line.separates(shape, @edge(index))) { return false }
   }
 

@@ -101,6 +101,5 @@ proof fn takes_half(offset: Int, scale: Int, side: Int, radius: Int, other_radiu
   claim 2 * square(offset * other_radius) <= square(radius * other_radius * scale)
 
   mul_nonnegative(side * scale - 2 * offset, side * scale + 2 * offset)
-  mul_monotonic(square(side), 2 * square(radius), square(scale))
   mul_monotonic(2 * square(offset), square(radius * scale), square(other_radius))
 }

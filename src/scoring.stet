@@ -80,15 +80,16 @@ pub fn Scene.new(page: Page, speech: Speech) -> Scene {
   var faces = page.faces.map(face => Obstacle(face))
   faces.retain(face => face.bounds.gap_to(border.bounds) <= 0)
 
-  // An inset's own balloons can't help being over the panel that it's set in.
+  // A balloon can't help being over its own panel, or over one that its panel is set in.
   var other_panels = page.panels
-    .filter(panel => panel.number != speech.panel.number)
-    .filter(
-      panel => border.outline.corners.any(corner => panel.outline.side_of(corner) == :outside)
-    )
+    .filter(panel => not surrounds(panel.outline, border.outline))
     .map(panel => Obstacle(panel.outline))
   other_panels.retain(panel => panel.bounds.gap_to(border.bounds) < 0)
   Scene { speech, target: Target(page, speech), border, faces, other_panels }
+}
+
+fn surrounds(outer: Outline, inner: Outline) -> Bool {
+  inner.corners.all(corner => outer.side_of(corner) == :inside or outer.passes_within(1, corner))
 }
 
 pub fn Scene.panel_bounds(self) -> Bounds { @border.bounds }

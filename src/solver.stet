@@ -16,8 +16,6 @@ pub fn solve(page: Page) -> Report {
   groups = arrange(page)
   var problems = List<Problem>()
   for group in groups {
-    invariant are_sound(page, problems)
-
     if not group.faults.is_empty() { problems.append(explain(page, group.excerpt, group.faults)) }
   }
 

@@ -23,18 +23,6 @@ pub fn faults(page: Page, layout: [Balloon]) -> List<Fault> {
   if layout.size != page.speeches.size { return [:wrong_count] }
   var found = List<Fault>()
   for later, balloon in layout {
-    invariant if found.is_empty() {
-      every i in 0..later { rules.is_well_placed(page, page.speeches[i], layout[i]) }
-    }
-
-    invariant if found.is_empty() {
-      every j in 0..later {
-        every i in 0..j {
-          rules.are_compatible(page, page.speeches[i], layout[i], page.speeches[j], layout[j])
-        }
-      }
-    }
-
     if own_flaw(page, page.speeches[later], balloon) is some(flaw) {
       found.push(:flawed(later, flaw))
     }

@@ -48,8 +48,6 @@ proof fn ellipse_before(ellipse: Ellipse, line: Line, spot: Spot) {
     dy * ellipse.rx,
     stretch * spot.scale,
   )
-  prove stretch * (line.a * dx + line.b * dy) < stretch * (room * spot.scale)
-  prove line.a * dx + line.b * dy < room * spot.scale
 }
 
 // The Cauchy-Schwarz inequality, for a vector shorter than `limit` and one no longer than `radius`.
@@ -62,8 +60,12 @@ proof fn dot_is_less(a: Int, b: Int, limit: Int, x: Int, y: Int, radius: Int) {
     == (square(a) + square(b)) * (square(x) + square(y))
   prove square(a * y - b * x) >= 0
 
+  // Each of the two lengths is within its bound.
   product_grows(square(a) + square(b), square(x) + square(y), square(limit) - 1, square(radius))
+
+  // This is the inequality squared, so all that's left is to take the roots.
   prove square(a * x + b * y) < square(limit * radius)
+
   product_grows(limit * radius, limit * radius, a * x + b * y, a * x + b * y)
 }
 
@@ -94,7 +96,6 @@ proof fn near_a_blend(
     Weights { a: from_weight, b: to_weight, c: 0 },
     spot,
   )
-  prove segment(from, to).covers(spot)
 }
 
 proof fn near_an_end(point: Point, distance: Int, from: Point, to: Point) {

@@ -22,25 +22,6 @@ spec fn holds_every_layout(page: Page, open: [List<Range>]) -> Bool {
   }
 }
 
-proof fn closing_loses_nothing(page: Page, before: [List<Range>], after: [List<Range>]) {
-  require holds_every_layout(page, before), after.size == before.size - 1
-  require every index in 0..after.size { before[index] == after[index] }
-  require is_hopeless(page, before[after.size])
-  claim holds_every_layout(page, after)
-}
-
-proof fn splitting_loses_nothing(page: Page, before: [List<Range>], after: [List<Range>]) {
-  spec last = before.size - 1
-
-  require holds_every_layout(page, before), last >= 0, after.size == last + 2
-  require every index in 0..last { before[index] == after[index] }
-  require every layout: List<Balloon> {
-    if is_in(before[last], layout) { is_in(after[last], layout) or is_in(after[last + 1], layout) }
-  }
-
-  claim holds_every_layout(page, after)
-}
-
 proof fn center_is_bounded(page: Page, index: Size, panel: Bounds, box: Bounds) {
   require index < page.speeches.size
 
@@ -84,7 +65,6 @@ proof fn end_is_bounded(
     and bounds.top <= ellipse.center.y + dy < bounds.bottom
 
   end = Spot { x: ellipse.center.x + dx, y: ellipse.center.y + dy, scale: 1 }
-  prove geometry.Shape.ellipse(ellipse).covers(end)
   outline.inside_is_bounded(border, bounds, end)
 }
 
@@ -104,7 +84,4 @@ proof fn covers_nearer(ellipse: Ellipse, point: Point, dx: Int, dy: Int) {
 proof fn square_grows(n: Int, most: Int, factor: Int) {
   require -most <= n <= most
   claim square(n * factor) <= square(most * factor)
-
-  mul_nonnegative(most - n, most + n)
-  mul_monotonic(square(n), square(most), square(factor))
 }

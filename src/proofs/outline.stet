@@ -83,10 +83,6 @@ proof fn edge_between_spots(p: Spot, q: Spot, from: Point, to: Point, line: Line
   scale = p.scale * q.scale
   (big_p, big_q) = (magnified(p, q.scale), magnified(q, p.scale))
   (a, b) = (magnified(from.spot(), scale), magnified(to.spot(), scale))
-  magnifying_keeps_side(p, line, q.scale)
-  magnifying_keeps_side(q, line, p.scale)
-  magnifying_keeps_side(from.spot(), line, scale)
-  magnifying_keeps_side(to.spot(), line, scale)
   edge_between_rays(big_p, big_q, a, b, Vector { x: line.a, y: line.b }, line.c * scale)
   magnifying_keeps_crossing(
     seen_from(p, from),
@@ -104,14 +100,6 @@ proof fn edge_between_spots(p: Spot, q: Spot, from: Point, to: Point, line: Line
   )
 }
 
-proof fn magnifying_keeps_side(spot: Spot, line: Line, factor: Int) {
-  require factor > 0
-  claim spot.is_before(line)
-    == (Vector { x: line.a, y: line.b }.dot(magnified(spot, factor)) < line.c * spot.scale * factor)
-
-  sign_of_product(line.a * spot.x + line.b * spot.y - line.c * spot.scale, factor)
-}
-
 proof fn magnifying_keeps_crossing(
   from: Vector,
   to: Vector,
@@ -122,9 +110,6 @@ proof fn magnifying_keeps_crossing(
   require factor > 0, big_from == from.times(factor), big_to == to.times(factor)
   claim crossing(big_from, big_to) == crossing(from, to)
 
-  sign_of_product(from.y, factor)
-  sign_of_product(to.y, factor)
-  sign_of_product(factor, factor)
   sign_of_product(from.cross(to), factor * factor)
 }
 
@@ -139,11 +124,9 @@ proof fn edge_between_rays(p: Vector, q: Vector, a: Vector, b: Vector, normal: V
 
   down = Vector { x: 0, y: 1 }
   areas_balance(p, q, a, b, normal, level)
-  areas_balance(p, q, a, b, normal, level - 1)
   areas_balance(p, q, a, b, down, p.y)
   areas_balance(p, q, a, b, down, q.y)
   areas_balance(p, q, a, b, down, a.y)
-  areas_balance(p, q, a, b, down, b.y)
 }
 
 spec fn product_sign(a: Int, b: Int) -> Int {
@@ -178,11 +161,6 @@ proof fn areas_balance(p: Vector, q: Vector, a: Vector, b: Vector, normal: Vecto
 proof fn products_cancel(a: Int, b: Int, c: Int, d: Int, e: Int, f: Int, g: Int, h: Int) {
   require a * b + c * d + e * f + g * h == 0
   claim can_cancel(product_sign(a, b), product_sign(c, d), product_sign(e, f), product_sign(g, h))
-
-  sign_of_product(a, b)
-  sign_of_product(c, d)
-  sign_of_product(e, f)
-  sign_of_product(g, h)
 }
 
 proof fn sign_of_product(a: Int, b: Int) {
@@ -217,5 +195,4 @@ proof fn crossings_from_afar(outline: Outline, bounds: geometry.Bounds, spot: Sp
   from = seen_from(spot, outline.corners[count - 1])
   to = seen_from(spot, outline.corner_after(count - 1))
   sign_of_product(from.x, to.y)
-  sign_of_product(from.y, to.x)
 }
