@@ -32,9 +32,19 @@ pub data Speech {
   text: Text,
   width: Length,
   height: Length,
+  padding: Margin,
   rx: Radius,
   ry: Radius,
-} where width * width <= 2 * rx * rx and height * height <= 2 * ry * ry
+} where is_snug(rx, width, padding) and is_snug(ry, height, padding)
+
+// The radius is the least that's above the padded side over √2, or `min_detail` if that's more.
+// With less the text would spill out, and with more a page could wrongly be called impossible.
+pub fn is_snug(radius: Radius, side: Length, padding: Margin) -> Bool {
+  padded = side + 2 * padding
+  radius >= min_detail
+    and padded * padded < 2 * radius * radius
+    and (radius == min_detail or 2 * (radius - 1) * (radius - 1) <= padded * padded)
+}
 
 // Faces belong to the page, since one may break out of its panel.
 pub data Page {
@@ -50,13 +60,14 @@ pub fn Speech.name(self) -> Text { json.quote(@id) }
 
 // The ellipse of least area around a block has radii of its sides over √2. This rounds that up.
 pub fn radius_for(side: Length, padding: Margin) -> Radius {
-  claim square(side + 2 * padding) <= 2 * square(result)
+  claim is_snug(result, side, padding)
 
   padded = side + 2 * padding
   max((padded * padded / 2).isqrt() + 1, min_detail)
 }
 
-// The ellipse covers every spot of the speech's block of text, when that's centered in it.
+// The ellipse covers every spot of the speech's block of text and of the padding around it, when
+// that's centered in it.
 pub spec fn Speech.fits_in(self, ellipse: Ellipse) -> Bool {
   every spot: Spot {
     if @block_covers(ellipse.center, spot) { ellipse.covers(spot) }
@@ -64,9 +75,11 @@ pub spec fn Speech.fits_in(self, ellipse: Ellipse) -> Bool {
 }
 
 pub spec fn Speech.block_covers(self, center: Point, spot: Spot) -> Bool {
+  width = (@width + 2 * @padding) * spot.scale
+  height = (@height + 2 * @padding) * spot.scale
   spot.scale > 0
-    and -@width * spot.scale <= 2 * (spot.x - center.x * spot.scale) <= @width * spot.scale
-    and -@height * spot.scale <= 2 * (spot.y - center.y * spot.scale) <= @height * spot.scale
+    and -width <= 2 * (spot.x - center.x * spot.scale) <= width
+    and -height <= 2 * (spot.y - center.y * spot.scale) <= height
 }
 
 pub fn Speech.ellipse_at(self, center: Point) -> Ellipse { Ellipse { center, rx: @rx, ry: @ry } }
@@ -81,14 +94,14 @@ pub proof fn text_fits(speech: Speech, ellipse: Ellipse) {
     takes_half(
       spot.x - ellipse.center.x * spot.scale,
       spot.scale,
-      speech.width,
+      speech.width + 2 * speech.padding,
       speech.rx,
       speech.ry,
     )
     takes_half(
       spot.y - ellipse.center.y * spot.scale,
       spot.scale,
-      speech.height,
+      speech.height + 2 * speech.padding,
       speech.ry,
       speech.rx,
     )

@@ -47,6 +47,7 @@ fn fitted(entry: SpeechEntry, panel: Panel, style: Style) -> Speech {
     text: entry.text else entry.id,
     width: entry.width,
     height: entry.height,
+    padding: style.padding,
     rx: radius_for(entry.width, style.padding),
     ry: radius_for(entry.height, style.padding),
   }

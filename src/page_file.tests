@@ -14,6 +14,14 @@ test "speeches are sorted by turn, and get the least ellipse around their padded
   expect (speeches[0].rx, speeches[0].ry) == (71, 36)
 }
 
+test "the page's own padding goes on both sides of the text" {
+  (padding, radii) = each((0, (66, 30)), (20, (94, 58)))
+  source = page_text([square_panel([said("a", 1)])])
+  styled = source.replace(`"faces"`, "\"style\":\{\"padding\":{padding}},\"faces\"")
+  fitted_speech = parse(styled).speeches[0]
+  expect (fitted_speech.rx, fitted_speech.ry) == radii
+}
+
 test "a radius is the least that will do" (side: Length, padding: page.Margin) {
   radius = radius_for(side, padding)
   expect radius == page.min_detail or 2 * (radius - 1).pow(2) < (side + 2 * padding).pow(2)
