@@ -23,19 +23,99 @@ PageEntry is Json
 pub data InvalidPage { reason: Text }
 
 pub fn parse(source: [u8]) -> Page {
+  claim if succeeds {
+    describes(source, result) and is_one_conversation(result.speeches)
+  }
+
   entry = json.decode_strict<PageEntry>(source) catch e { fail InvalidPage { reason: "{e}" } }
+  entry.page()
+}
+
+// The page is what the JSON in `source` says, with nothing lost, added or moved.
+pub spec fn describes(source: [u8], page: Page) -> Bool {
+  any entry: PageEntry { entry.is_meant_by(source) and entry.lists(page) }
+}
+
+spec fn PageEntry.is_meant_by(self, source: [u8]) -> Bool {
+  json.means_strictly(json.unmarked(source), self)
+}
+
+spec fn PageEntry.lists(self, page: Page) -> Bool {
+  page.direction == @direction
+    and page.style == @style
+    and page.faces.size == @faces.size
+    and (every i, face in @faces { page.faces[i].corners == face.outline })
+    and page.panels.size == @panels.size
+    and (every i in 0..@panels.size { @has_panel(i, page.panels[i]) })
+    and @has_speeches(@panels.size, page.speeches)
+}
+
+spec fn PageEntry.has_panel(self, index: Int, panel: Panel) -> Bool {
+  0 <= index < @panels.size
+    and panel.number == index + 1
+    and panel.outline.corners == @panels[index].outline
+}
+
+// These are all the speeches of the first `count` panels, and no others.
+spec fn PageEntry.has_speeches(self, count: Int, speeches: [Speech]) -> Bool {
+  count <= @panels.size
+    and (every i in 0..count {
+      every listed in @panels[i].speeches {
+        any speech in speeches { @has_speech(i, listed, speech) }
+      }
+    })
+    and every speech in speeches {
+      1 <= speech.panel.number <= count
+        and any listed in @panels[speech.panel.number - 1].speeches {
+          @has_speech(speech.panel.number - 1, listed, speech)
+        }
+    }
+}
+
+// `speech` is the one that's `listed` under the panel at `index`.
+spec fn PageEntry.has_speech(self, index: Int, listed: SpeechEntry, speech: Speech) -> Bool {
+  @has_panel(index, speech.panel)
+    and speech.id == listed.id
+    and speech.turn == listed.turn
+    and speech.speaker == listed.speaker
+    and speech.text == (listed.text else listed.id)
+    and speech.width == listed.width
+    and speech.height == listed.height
+    and speech.padding == @style.padding
+}
+
+// A name means one speech, and a later speech is never in an earlier panel.
+pub spec fn is_one_conversation(speeches: [Speech]) -> Bool {
+  every j in 0..speeches.size {
+    every i in 0..j {
+      speeches[i].id != speeches[j].id
+        and speeches[i].turn < speeches[j].turn
+        and speeches[i].panel.number <= speeches[j].panel.number
+    }
+  }
+}
+
+fn PageEntry.page(self) -> Page {
+  claim if succeeds { @lists(result) and is_one_conversation(result.speeches) }
+
   var panels = List<Panel>(), speeches = List<Speech>()
-  for index, listed in entry.panels {
+  for index, listed in @panels {
+    invariant @has_speeches(index, speeches)
+    invariant panels.size == index and every i in 0..index { @has_panel(i, panels[i]) }
+
     panel = Panel { number: index + 1, outline: Outline { corners: listed.outline } }
-    for speech in listed.speeches { speeches.push(fitted(speech, panel, entry.style)) }
+    said = listed.speeches.map(speech => fitted(speech, panel, @style))
+    prove every j in 0..said.size { @has_speech(index, listed.speeches[j], said[j]) }
+    speeches.append(said)
     panels.push(panel)
   }
 
   speeches.sort_by(speech => speech.turn)
+  prove @has_speeches(@panels.size, speeches)
   check_ids(speeches)
   check_turns(speeches)
-  faces = entry.faces.map(face => Outline { corners: face.outline })
-  Page { direction: entry.direction, style: entry.style, panels, faces, speeches }
+  faces = @faces.map(face => Outline { corners: face.outline })
+  Page { direction: @direction, style: @style, panels, faces, speeches }
 }
 
 fn fitted(entry: SpeechEntry, panel: Panel, style: Style) -> Speech {
@@ -54,8 +134,20 @@ fn fitted(entry: SpeechEntry, panel: Panel, style: Style) -> Speech {
 }
 
 fn check_ids(speeches: [Speech]) {
+  claim succeeds == every j in 0..speeches.size {
+    every i in 0..j { speeches[i].id != speeches[j].id }
+  }
+
   var seen = Set<Text>()
-  for speech in speeches {
+  for at, speech in speeches {
+    invariant every id: Text {
+      seen.has(id) == any i in 0..at { speeches[i].id == id }
+    }
+
+    invariant every j in 0..at {
+      every i in 0..j { speeches[i].id != speeches[j].id }
+    }
+
     if seen.has(speech.id) {
       fail InvalidPage { reason: "two speeches have the id {speech.name()}" }
     }
@@ -66,7 +158,17 @@ fn check_ids(speeches: [Speech]) {
 
 // A reader finishes one panel before starting the next, so the turns have to do the same.
 fn check_turns(by_turn: [Speech]) {
+  claim if succeeds {
+    every j in 0..by_turn.size {
+      every i in 0..j { by_turn[i].panel.number <= by_turn[j].panel.number }
+    }
+  }
+
   for index in 1..by_turn.size {
+    invariant every j in 0..min(index, by_turn.size) {
+      every i in 0..j { by_turn[i].panel.number <= by_turn[j].panel.number }
+    }
+
     earlier = by_turn[index - 1]
     later = by_turn[index]
     if earlier.turn == later.turn {

@@ -36,6 +36,31 @@ test "a conversation with no clear order is refused" {
     == `"b" is spoken before "a", but is in a later panel`
 }
 
+// With so few ids and turns, a list of these often has a clash.
+type Few = Int where 0 <= it <= 3
+type Line { panel: Few, id: Few, turn: Few }
+type Script = List<Line> where it.size <= 4
+
+test "a page is accepted just when its conversation has a clear order" (script: Script) {
+  panels = [0, 1, 2, 3].map(index => {
+    lines = script.filter(line => line.panel == index)
+    square_panel(lines.map(line => said("s{line.id}", line.turn)))
+  })
+
+  is_clear = script.all(
+    line => script.count(other => other.id == line.id or other.turn == line.turn) == 1
+      and not script.any(other => other.turn > line.turn and other.panel < line.panel)
+  )
+  expect (refusal(page_text(panels)) == "accepted") == is_clear
+}
+
+test "a field that's left out has its documented default" {
+  read_page = parse("\{\"faces\":[],\"panels\":[{square_panel([said("a", 1)])}]}")
+  expect read_page.direction == :left_to_right
+  expect read_page.style == Style { padding: 4, spacing: 8, tail_width: 16, tail_gap: 12 }
+  expect read_page.speeches[0].text == "a"
+}
+
 test "a misspelled field can't leave faces unprotected" {
   expect refusal(`{"panels":[]}`).contains("faces")
   expect refusal(`{"panels":[],"faces":[],"face":[]}`).contains("face")
