@@ -1,4 +1,4 @@
-// Checks a proof that a page has no layout.
+// Checks a proof that some balloons can't be placed, and so that their page has no layout.
 //
 // A proof names some speeches, and starts from a region: for each of them, a box of all the centers
 // that keep its ellipse within its panel's bounds. Each step takes the newest open region, and
@@ -32,17 +32,48 @@ pub spec fn is_impossible(page: Page) -> Bool {
   every layout: List<Balloon> { not rules.is_valid(page, layout) }
 }
 
+// The speeches at these positions have no room even if all the others are dropped, and the tails
+// too.
+pub spec fn is_impossible_alone(page: Page, named: [Size]) -> Bool {
+  every layout: List<Balloon> { not places(page, named, layout) }
+}
+
+// The named speeches' ellipses keep the rules. The rest of the layout may be anything.
+pub spec fn places(page: Page, named: [Size], layout: [Balloon]) -> Bool {
+  (every index in named { fits(page, index, layout) }) and every earlier in named {
+    every later in named {
+      if earlier < later { fit_together(page, earlier, later, layout) }
+    }
+  }
+}
+
+pub spec fn fits(page: Page, index: Size, layout: [Balloon]) -> Bool {
+  index < layout.size == page.speeches.size
+    and layout[index].ellipse.rx == page.speeches[index].rx
+    and layout[index].ellipse.ry == page.speeches[index].ry
+    and rules.is_in_the_clear(page, page.speeches[index], :ellipse(layout[index].ellipse))
+}
+
+pub spec fn fit_together(page: Page, earlier: Size, later: Size, layout: [Balloon]) -> Bool {
+  fits(page, earlier, layout)
+    and fits(page, later, layout)
+    and geometry.are_apart(:ellipse(layout[later].ellipse), :ellipse(layout[earlier].ellipse))
+    and (page.speeches[earlier].panel.number != page.speeches[later].panel.number
+      or rules.reads_before(page.direction, layout[earlier].ellipse, layout[later].ellipse))
+}
+
 // Where the center of one of the page's speeches may be. A region is a list of these.
 pub data Range { speech: Size, box: Bounds }
 
 // `named` are positions in the page's list of speeches.
 pub fn proves(page: Page, named: [Size], steps: [Step]) -> Bool {
-  claim if result { is_impossible(page) }
+  claim if result { is_impossible_alone(page, named) and is_impossible(page) }
 
   if named.any(speech => speech >= page.speeches.size) { return false }
   var open: List<List<Range>> = [whole_region(page, named)]
   for step in steps {
-    invariant holds_every_layout(page, open)
+    invariant holds_every_layout(page, named, open)
+    invariant every each_region in open { is_about(each_region, named) }
 
     region = open.pop() else return false
     if step is :split(balloon, axis, at) {
@@ -55,13 +86,15 @@ pub fn proves(page: Page, named: [Size], steps: [Step]) -> Bool {
     }
   }
 
+  proof layouts_place_any_speeches(page, named)
   open.is_empty()
 }
 
 pub fn whole_region(page: Page, named: [Size]) -> List<Range> {
   require every speech in named { speech < page.speeches.size }
+  claim is_about(result, named)
   claim every layout: List<Balloon> {
-    if rules.is_valid(page, layout) { is_in(result, layout) }
+    if places(page, named, layout) { is_in(result, layout) }
   }
 
   var region = List<Range>()
@@ -89,6 +122,10 @@ pub fn halves(
   at: Coordinate,
 ) -> (List<Range>, List<Range>) {
   require balloon < region.size
+  claim every named: List<Size> {
+    if is_about(region, named) { is_about(result.0, named) and is_about(result.1, named) }
+  }
+
   claim every layout: List<Balloon> {
     if is_in(region, layout) { is_in(result.0, layout) or is_in(result.1, layout) }
   }
@@ -127,7 +164,7 @@ pub fn closes(page: Page, region: [Range], step: Step) -> Bool {
 
 fn must_trespass(page: Page, range: Range, witness: Point) -> Bool {
   claim every layout: List<Balloon> {
-    if result and range.has(layout) { not rules.is_valid(page, layout) }
+    if result and range.has(layout) { not fits(page, range.speech, layout) }
   }
 
   always_covers(page, range, witness)
@@ -137,7 +174,9 @@ fn must_trespass(page: Page, range: Range, witness: Point) -> Bool {
 
 fn must_overlap(page: Page, earlier: Range, later: Range, witness: Point) -> Bool {
   claim every layout: List<Balloon> {
-    if result and earlier.has(layout) and later.has(layout) { not rules.is_valid(page, layout) }
+    if result and earlier.has(layout) and later.has(layout) {
+      earlier.speech < later.speech and not fit_together(page, earlier.speech, later.speech, layout)
+    }
   }
 
   earlier.speech < later.speech
@@ -148,7 +187,9 @@ fn must_overlap(page: Page, earlier: Range, later: Range, witness: Point) -> Boo
 // Tries the best case, with each balloon in the corner of its box that most favors the order.
 fn must_be_misread(page: Page, earlier: Range, later: Range) -> Bool {
   claim every layout: List<Balloon> {
-    if result and earlier.has(layout) and later.has(layout) { not rules.is_valid(page, layout) }
+    if result and earlier.has(layout) and later.has(layout) {
+      earlier.speech < later.speech and not fit_together(page, earlier.speech, later.speech, layout)
+    }
   }
 
   first = page.speeches[earlier.speech]
@@ -167,7 +208,7 @@ fn must_be_misread(page: Page, earlier: Range, later: Range) -> Bool {
 // Tries the worst case, with the center in the corner of its box that's furthest from the point.
 fn always_covers(page: Page, range: Range, point: Point) -> Bool {
   claim every layout: List<Balloon> {
-    if result and range.has(layout) and rules.is_valid(page, layout) {
+    if result and range.has(layout) and fits(page, range.speech, layout) {
       layout[range.speech].ellipse.covers(point.spot())
     }
   }
@@ -180,7 +221,7 @@ fn always_covers(page: Page, range: Range, point: Point) -> Bool {
   }
 
   prove every layout: List<Balloon> {
-    if range.has(layout) and rules.is_valid(page, layout) {
+    if range.has(layout) and fits(page, range.speech, layout) {
       layout[range.speech].ellipse.covers(point.spot())
     }
   } by {

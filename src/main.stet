@@ -6,7 +6,7 @@ import ./drawing
 import ./impossibility { is_impossible }
 import ./page { Page }
 import ./page_file
-import ./report { Report, Unsolved }
+import ./report { Report, Unsolved, are_sound }
 import ./rules { Balloon }
 import ./solver
 import ./verify
@@ -73,7 +73,9 @@ fn check(page: Page, report: Report) -> Exit {
     report is :solved(layout) and rules.is_valid(page, layout.balloons)
   }
 
-  claim if succeeds and result == :impossible { is_impossible(page) }
+  claim if succeeds and result == :impossible {
+    is_impossible(page) and report is :unsolved(unsolved) and are_sound(page, unsolved.problems)
+  }
 
   match report {
     :solved(layout) => {
@@ -88,7 +90,9 @@ fn check(page: Page, report: Report) -> Exit {
 
 fn check_problems(page: Page, unsolved: Unsolved) -> Exit {
   claim if succeeds { result != :done }
-  claim if succeeds and result == :impossible { is_impossible(page) }
+  claim if succeeds and result == :impossible {
+    is_impossible(page) and are_sound(page, unsolved.problems)
+  }
 
   if not unsolved.says_impossible() {
     complain("the search gave up, so there's nothing to verify")

@@ -86,6 +86,30 @@ test "an impossible page names its balloons, with a proof that holds for that pa
   })
 }
 
+test "a true proof is rejected if it names the wrong balloon, even beside one that holds"
+    with scenarios {
+  with_tool(() => {
+    speeches = [speech("small", 1, (92, 42), (100, 150)), speech("huge", 2, (400, 42), (100, 150))]
+    write_file("page", page_text([panel(rectangle(0, 0, 200, 300), speeches)]))
+    (names, exit_code) = each(
+      (["huge"], 3),
+      (["small"], 1),
+      (["nobody"], 1),
+      (["huge", "small"], 1),
+      (["small", "huge"], 1),
+    )
+    write_file(
+      "report",
+      "\{\"status\":\"unsolved\",\"problems\":[{names.map(no_room_for).join(",")}]}",
+    )
+    expect run_command("check page report").exit_code == exit_code
+  })
+}
+
+fn no_room_for(id: Str) -> Text {
+  `{"verdict":"impossible","balloons":["ID"],"proof":[{"no_room":0}]}`.replace("ID", id)
+}
+
 test "a search that gives up says so, and claims nothing" with scenarios {
   with_tool(() => {
     // The speaker is in a strip between two faces that's too low for the balloon.

@@ -25,12 +25,35 @@ pub fn Report.text(self) -> Text {
   json.encode(self)
 }
 
-pub fn Impossible.holds_for(self, page: Page) -> Bool {
-  claim if result { impossibility.is_impossible(page) }
+// Each name is that of a speech, and those speeches can't be placed even alone.
+pub spec fn Impossible.is_true_of(self, page: Page) -> Bool {
+  impossibility.is_impossible(page) and any named: List<Size> {
+    @is_about(page, named) and impossibility.is_impossible_alone(page, named)
+  }
+}
 
-  named: List<Size> =
-    @balloons.filter_map(id => page.speeches.find_where(speech => speech.id == id))
-  named.size == @balloons.size and impossibility.proves(page, named, @proof)
+pub spec fn Impossible.is_about(self, page: Page, named: [Size]) -> Bool {
+  named.size == @balloons.size and every i, index in named {
+    index < page.speeches.size and page.speeches[index].id == @balloons[i]
+  }
+}
+
+pub spec fn are_sound(page: Page, problems: [Problem]) -> Bool {
+  every problem in problems {
+    if problem is :impossible(impossible) { impossible.is_true_of(page) }
+  }
+}
+
+pub fn Impossible.holds_for(self, page: Page) -> Bool {
+  claim if result { @is_true_of(page) }
+
+  var named = List<Size>()
+  for id in @balloons {
+    named.push(page.speeches.find_where(speech => speech.id == id) else return false)
+  }
+
+  prove @is_about(page, named)
+  impossibility.proves(page, named, @proof)
 }
 
 pub fn Unsolved.says_impossible(self) -> Bool {

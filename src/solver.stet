@@ -3,7 +3,7 @@ import ./evidence
 import ./impossibility { is_impossible }
 import ./page { Page }
 import ./refuter
-import ./report { GaveUp, Impossible, Layout, Problem, Report, Unsolved }
+import ./report { GaveUp, Impossible, Layout, Problem, Report, Unsolved, are_sound }
 import ./rules { Balloon, Evidence, Tail }
 import ./scoring { Placement, score_pair }
 import ./search { search }
@@ -12,6 +12,7 @@ import ./verify { Fault }
 pub fn solve(page: Page) -> Report {
   claim if result is :solved(layout) { rules.is_valid(page, layout.balloons) }
   claim if result is :unsolved(unsolved) and unsolved.says_impossible() { is_impossible(page) }
+  claim if result is :unsolved(unsolved) { are_sound(page, unsolved.problems) }
 
   groups = arrange(page)
   var problems = List<Problem>()
@@ -78,12 +79,6 @@ fn with_evidence(page: Page, placements: [Placement]) -> List<Balloon> {
 
   evidence.attach(page, edit balloons)
   balloons
-}
-
-spec fn are_sound(page: Page, problems: [Problem]) -> Bool {
-  every problem in problems {
-    if problem is :impossible(_) { is_impossible(page) }
-  }
 }
 
 // Gives a verdict on the faults of an excerpt. Any proof is checked against the whole page.

@@ -23,12 +23,24 @@ def verdict_on(page):
     solved = run("solve", "page.json")
     assert solved.stdout, (solved.stderr, page)
     Path("report.json").write_text(solved.stdout)
-    verdict = audit(page, json.loads(solved.stdout))
+    report = json.loads(solved.stdout)
+    verdict = audit(page, report)
     checked = run("check", "page.json", "report.json")
     assert solved.returncode == checked.returncode == EXIT_CODES[verdict], page
     if verdict == "solved":
         ElementTree.fromstring(run("draw", "page.json", "report.json").stdout)
+    for problem in report.get("problems", []):
+        if problem["verdict"] == "impossible":
+            Path("page.json").write_text(json.dumps(with_only(page, problem["balloons"])))
+            assert run("solve", "page.json").returncode == EXIT_CODES["impossible"], (problem["balloons"], page)
     return verdict
+
+
+def with_only(page, ids):
+    panels = [
+        dict(panel, speeches=[said for said in panel["speeches"] if said["id"] in ids]) for panel in page["panels"]
+    ]
+    return dict(page, panels=panels)
 
 
 def speech(turn, width, height, speaker):

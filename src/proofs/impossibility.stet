@@ -8,17 +8,30 @@ pub spec fn is_in(region: [Range], layout: [Balloon]) -> Bool {
   every range in region { range.has(layout) }
 }
 
+pub spec fn is_about(region: [Range], named: [Size]) -> Bool {
+  every range in region { named.has(range.speech) }
+}
+
 pub spec fn is_hopeless(page: Page, region: [Range]) -> Bool {
-  every layout: List<Balloon> {
-    if is_in(region, layout) { not rules.is_valid(page, layout) }
+  every named: List<Size> {
+    every layout: List<Balloon> {
+      if is_about(region, named) and is_in(region, layout) { not places(page, named, layout) }
+    }
   }
 }
 
-spec fn holds_every_layout(page: Page, open: [List<Range>]) -> Bool {
+spec fn holds_every_layout(page: Page, named: [Size], open: [List<Range>]) -> Bool {
   every layout: List<Balloon> {
-    if rules.is_valid(page, layout) {
+    if places(page, named, layout) {
       any index in 0..open.size { is_in(open[index], layout) }
     }
+  }
+}
+
+proof fn layouts_place_any_speeches(page: Page, named: [Size]) {
+  require every index in named { index < page.speeches.size }
+  claim every layout: List<Balloon> {
+    if rules.is_valid(page, layout) { places(page, named, layout) }
   }
 }
 
@@ -32,7 +45,7 @@ proof fn center_is_bounded(page: Page, index: Size, panel: Bounds, box: Bounds) 
   require box.top == panel.top + speech.ry, box.bottom == panel.bottom - speech.ry - 1
 
   claim every layout: List<Balloon> {
-    if rules.is_valid(page, layout) { Range { speech: index, box }.has(layout) }
+    if fits(page, index, layout) { Range { speech: index, box }.has(layout) }
   } by {
     ellipse_is_bounded(layout[index].ellipse, speech.panel.outline, panel)
   }
