@@ -8,6 +8,7 @@ const margin = 10
 
 pub fn svg(page: Page, layout: [Balloon]) -> Html {
   require layout.size == page.speeches.size
+  proved require rules.is_valid(page, layout)
 
   var guides = List<Html>(), balloons = List<Html>()
   for panel in page.panels {

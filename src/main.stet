@@ -1,6 +1,7 @@
 // The command line. This is the only module that reads files or prints.
 import cli
 import io
+import json
 import system
 import ./drawing
 import ./impossibility { is_impossible }
@@ -47,14 +48,40 @@ fn read_report(file: cli.File) -> Report {
 }
 
 fn print(text: Str) {
+  claim if succeeds { io.printed() == text.bytes }
+
   io.write_stdout(text) catch e { fail Unusable { reason: "the output is incomplete: {e}" } }
+}
+
+// What each exit code says of a page and its report.
+spec fn Exit.is_verdict_on(self, page: Page, report: Report) -> Bool {
+  match report {
+    :solved(layout) => self == :done and rules.is_valid(page, layout.balloons)
+    :unsolved(unsolved) => are_sound(page, unsolved.problems)
+      and if unsolved.says_impossible() {
+        self == :impossible and is_impossible(page)
+      } else {
+        self == :gave_up
+      }
+  }
+}
+
+// Standard output is the report's line of JSON, and nothing else.
+spec fn has_printed(report: Report) -> Bool {
+  io.printed() is some(output)
+    and output.last() == '\n'
+    and json.spells(output[..output.size - 1], report)
 }
 
 fn solve(page: Page) -> Exit {
   claim if succeeds and result == :impossible { is_impossible(page) }
+  claim if succeeds {
+    any report: Report { has_printed(report) and result.is_verdict_on(page, report) }
+  }
 
   report = solver.solve(page)
   print("{report.text()}\n")
+  prove has_printed(report)
   :unsolved(unsolved) = report else return :done
   for problem in unsolved.problems { complain(problem.describe()) }
   if unsolved.says_impossible() { :impossible } else { :gave_up }
@@ -111,6 +138,14 @@ fn check_problems(page: Page, unsolved: Unsolved) -> Exit {
 }
 
 fn draw(page: Page, report: Report) -> Exit {
+  claim if succeeds and result == :done {
+    report is :solved(layout)
+      and rules.is_valid(page, layout.balloons)
+      and io.printed() == drawing.svg(page, layout.balloons).text().bytes + ['\n']
+  }
+
+  claim if succeeds and result != :done { result == :rejected and print never called }
+
   :solved(layout) = report else fail Unusable { reason: "the report has no layout to draw" }
   if not accepts(page, layout.balloons) { return :rejected }
   print("{drawing.svg(page, layout.balloons).text()}\n")

@@ -17,10 +17,20 @@ pub data GaveUp { balloons: List<Text>, faults: List<Text> }
 Report is Json { tag = :member("status") }
 Problem is Json { tag = :member("verdict") }
 
-pub fn Report.parse(source: [u8]) -> Report { json.decode_strict<Report>(source) }
+pub spec fn Report.is_meant_by(self, source: [u8]) -> Bool {
+  json.means_strictly(json.unmarked(source), self)
+}
+
+pub fn Report.parse(source: [u8]) -> Report {
+  claim if succeeds { result.is_meant_by(source) }
+
+  json.decode_strict<Report>(source)
+}
 
 pub fn Report.text(self) -> Text {
-  tested claim json.try_decode<Report>(result) == self
+  claim json.spells(result, self)
+  claim json.try_decode<Report>(result) == self
+  claim Report.parse(result) == self
 
   json.encode(self)
 }
