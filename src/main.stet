@@ -33,16 +33,37 @@ type Unusable { reason: Text }
 
 fn complain(message: Str) { Log.line("balloons: {system.unquoted_line(message)}") }
 
+// `source` is all that one read of the file gave.
+spec fn was_read(file: cli.File, source: [u8]) -> Bool {
+  any io.Reader.read_all(input, _) returned contents {
+    input.name == file.path().display() and contents == source
+  }
+}
+
+spec fn is_page_in(file: cli.File, page: Page) -> Bool {
+  any source: List<u8> { was_read(file, source) and page_file.describes(source, page) }
+}
+
+spec fn is_report_in(file: cli.File, report: Report) -> Bool {
+  any source: List<u8> { was_read(file, source) and report.is_meant_by(source) }
+}
+
 fn read_bytes(file: cli.File) -> List<u8> {
+  claim if succeeds { was_read(file, result) }
+
   io.reader(file.path()).read_all() catch e { fail Unusable { reason: "{e}" } }
 }
 
 fn read_page(file: cli.File) -> Page {
+  claim if succeeds { is_page_in(file, result) }
+
   source = read_bytes(file)
   page_file.parse(source) catch e { fail Unusable { reason: "invalid page: {e.reason}" } }
 }
 
 fn read_report(file: cli.File) -> Report {
+  claim if succeeds { is_report_in(file, result) }
+
   source = read_bytes(file)
   Report.parse(source) catch e { fail Unusable { reason: "invalid report: {e}" } }
 }
@@ -73,11 +94,13 @@ spec fn has_printed(report: Report) -> Bool {
     and json.spells(output[..output.size - 1], report)
 }
 
+spec fn has_reported(page: Page, exit: Exit) -> Bool {
+  any report: Report { has_printed(report) and exit.is_verdict_on(page, report) }
+}
+
 fn solve(page: Page) -> Exit {
   claim if succeeds and result == :impossible { is_impossible(page) }
-  claim if succeeds {
-    any report: Report { has_printed(report) and result.is_verdict_on(page, report) }
-  }
+  claim if succeeds { has_reported(page, result) }
 
   report = solver.solve(page)
   print("{report.text()}\n")
@@ -103,6 +126,8 @@ fn check(page: Page, report: Report) -> Exit {
   claim if succeeds and result == :impossible {
     is_impossible(page) and report is :unsolved(unsolved) and are_sound(page, unsolved.problems)
   }
+
+  claim if succeeds and result != :rejected { result.is_verdict_on(page, report) }
 
   match report {
     :solved(layout) => {
@@ -137,13 +162,15 @@ fn check_problems(page: Page, unsolved: Unsolved) -> Exit {
   :impossible
 }
 
-fn draw(page: Page, report: Report) -> Exit {
-  claim if succeeds and result == :done {
-    report is :solved(layout)
-      and rules.is_valid(page, layout.balloons)
-      and io.printed() == drawing.svg(page, layout.balloons).text().bytes + ['\n']
-  }
+// The report's layout is valid, and standard output is its picture.
+spec fn has_drawn(page: Page, report: Report) -> Bool {
+  report is :solved(layout)
+    and rules.is_valid(page, layout.balloons)
+    and io.printed() == drawing.svg(page, layout.balloons).text().bytes + ['\n']
+}
 
+fn draw(page: Page, report: Report) -> Exit {
+  claim if succeeds and result == :done { has_drawn(page, report) }
   claim if succeeds and result != :done { result == :rejected and print never called }
 
   :solved(layout) = report else fail Unusable { reason: "the report has no layout to draw" }
@@ -153,6 +180,24 @@ fn draw(page: Page, report: Report) -> Exit {
 }
 
 fn run(command: Command) -> Exit {
+  claim if succeeds and command is :solve(file) {
+    any read_page(_) returned page { is_page_in(file, page) and has_reported(page, result) }
+  }
+
+  claim if succeeds and result != :rejected and command is :check(page_path, report_path) {
+    any check(page, report) returned _ {
+      is_page_in(page_path, page)
+        and is_report_in(report_path, report)
+        and result.is_verdict_on(page, report)
+    }
+  }
+
+  claim if succeeds and result != :rejected and command is :draw(page_path, report_path) {
+    result == :done and any draw(page, report) returned _ {
+      is_page_in(page_path, page) and is_report_in(report_path, report) and has_drawn(page, report)
+    }
+  }
+
   match command {
     :solve(page) => solve(read_page(page))
     :check(page, report) => check(read_page(page), read_report(report))
@@ -161,6 +206,16 @@ fn run(command: Command) -> Exit {
 }
 
 fn main() -> u8 {
+  claim if result == 0 { run returned :done }
+  claim if result == 3 { run returned :impossible }
+  claim if result == 4 { run returned :gave_up }
+  claim before run(command) {
+    not run called
+      and any cli.read<Command>(_, _, _, _, _) returned given { identical(given, command) }
+  }
+
+  claim never uses Stdout except [run, cli.read, cli.report]
+
   command = cli.read<Command>("balloons") catch e { return cli.report(e) }
   exit = run(command) catch e {
     complain(e.reason)

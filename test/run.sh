@@ -23,3 +23,13 @@ expect_text err 'no such file or folder'
 
 expect_exit 0 "$PROGRAM" --help
 expect_text out usage
+
+# Exit code 0 says that the whole report or picture was printed.
+echo '{"panels":[],"faces":[]}' > page
+"$PROGRAM" solve page > report
+if [ -w /dev/full ]; then
+  for command in 'solve page' 'draw page report'; do
+    expect_exit 2 sh -c "\"\$PROGRAM\" $command > /dev/full"
+    expect_text err 'the output is incomplete'
+  done
+fi
