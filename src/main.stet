@@ -42,6 +42,7 @@ spec fn was_read(file: cli.File, source: [u8]) -> Bool {
 
 spec fn is_page_in(file: cli.File, page: Page) -> Bool {
   any source: List<u8> { was_read(file, source) and page_file.describes(source, page) }
+    and page_file.is_one_conversation(page.speeches)
 }
 
 spec fn is_report_in(file: cli.File, report: Report) -> Bool {

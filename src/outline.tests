@@ -1,3 +1,4 @@
+import math { pi }
 import ./geometry { Coordinate, Ellipse }
 
 fn outline_of(corners: [(Coordinate, Coordinate)]) -> Outline {
@@ -43,4 +44,36 @@ test "a shape that grazes an outline, or swallows it, is on neither side" {
 test "the middle of a star that's drawn in one stroke is inside it" {
   star = outline_of([(50, 0), (80, 100), (0, 35), (100, 35), (20, 100)])
   expect star.side_of(Point(50, 50)) == :inside
+}
+
+type Small = Int where -6 <= it <= 6
+
+// The claims take "inside" from a count of crossings, so this tries that against another
+// definition.
+test "a point is inside just when a walk along the outline turns all the way around it" (
+  first: [(Small, Small); 3],
+  rest: List<(Small, Small)>,
+) {
+  var corners = first.map(((x, y)) => Point(x, y))
+  for (x, y) in rest.first_items(6) { corners.push(Point(x, y)) }
+  for x in -7..=7 {
+    for y in -7..=7 {
+      angle = angle_around(Point(x, y), corners) else continue
+      expect (Outline { corners }.side_of(Point(x, y)) == :inside) == (angle.abs() > pi)
+    }
+  }
+}
+
+// Returns none if the walk passes through the point.
+fn angle_around(point: Point, corners: [Point]) -> F64? {
+  var angle = 0.0
+  for index, from in corners {
+    to = corners[(index + 1) % corners.size]
+    cross = (from.x - point.x) * (to.y - point.y) - (from.y - point.y) * (to.x - point.x)
+    dot = (from.x - point.x) * (to.x - point.x) + (from.y - point.y) * (to.y - point.y)
+    if cross == 0 and dot <= 0 { return none }
+    angle += F64(cross).atan2(F64(dot))
+  }
+
+  angle
 }
