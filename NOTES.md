@@ -22,3 +22,4 @@
 - If any panel fails, the report has no layout, and has a verdict for each panel that failed. One proof makes the exit code 3, even if the search gave up elsewhere.
 - Messages number the faces from 1, in the file's order.
 - `draw` refuses a layout that `check` would reject, and shows a speech's id if it has no text.
+- `draw` clips a balloon's outline and words to its ellipse and tail, so the outline lies inside their edge.

@@ -1,5 +1,6 @@
 // Draws a layout as an SVG picture, with the panels and faces as guides in a group of their own.
 import markup
+import unicode
 import ./geometry { Bounds, Ellipse, Point }
 import ./page { Page, Speech }
 import ./rules { Balloon }
@@ -18,8 +19,7 @@ pub fn svg(page: Page, layout: [Balloon]) -> Html {
   for face in page.faces { guides.push(polygon(face.corners, "#f7d7b5", "#b5762f")) }
   for index, speech in page.speeches {
     guides.push("<circle cx='{speech.speaker.x}' cy='{speech.speaker.y}' r='3' fill='#c0392b'/>\n")
-    words = lettering(speech, layout[index].ellipse.center)
-    balloons.push("<g><title>{printable(speech.id)}</title>{body(layout[index])}{words}</g>\n")
+    balloons.push(figure(index + 1, speech, layout[index]))
   }
 
   """
@@ -45,19 +45,30 @@ fn polygon(corners: [Point], fill: Str, stroke: Str) -> Html {
   "<polygon points='{corners.map(pair).join(" ")}' fill='{fill}' stroke='{stroke}'/>\n"
 }
 
-// Both shapes are outlined and then filled again, which leaves only the outline of their union.
-fn body(balloon: Balloon) -> Html {
+// All of a speech's ink is clipped to the two shapes that were checked, since a face may be a hair
+// outside them. So the outline lies inside their edge.
+fn figure(number: Int, speech: Speech, balloon: Balloon) -> Html {
   Ellipse { center, rx, ry } = balloon.ellipse
-  corners = "{pair(balloon.tail.base[0])} {pair(balloon.tail.tip)} {pair(balloon.tail.base[1])}"
-  shapes: Html =
-    "<ellipse cx='{center.x}' cy='{center.y}' rx='{rx}' ry='{ry}'/><polygon points='{corners}'/>"
-  "<g stroke='black' stroke-width='2' stroke-linejoin='round'>{shapes}</g><g fill='white'>{shapes}</g>"
+  tail = "{pair(balloon.tail.base[0])} {pair(balloon.tail.tip)} {pair(balloon.tail.base[1])}"
+  rim: Html = "<ellipse cx='{center.x}' cy='{center.y}' rx='{rx}' ry='{ry}'/>"
+
+  // The tail is painted on to the center, which opens the rim, and the inner ellipse hides the
+  // rest.
+  """
+    <clipPath id='balloon-{number}'>{rim}<polygon points='{tail}'/></clipPath>
+    <g clip-path='url(#balloon-{number})'><title>{printable(speech.id)}</title>{rim}
+    <polygon points='{tail} {pair(center)}' fill='white' stroke='black' stroke-width='2' stroke-linejoin='round'/>
+    <ellipse cx='{center.x}' cy='{center.y}' rx='{rx - 1}' ry='{ry - 1}' fill='white'/>
+    {lettering(speech, center)}</g>
+
+    """
 }
 
-// A stand-in for the letterer's own type, sized by a guess at the width of a letter.
+// A stand-in for the letterer's own type, sized by a guess at the width of a letter. A wide
+// letter, as in Japanese, counts as two, or the clip would cut off the ends of its line.
 fn lettering(speech: Speech, center: Point) -> List<Html> {
   lines = speech.text.lines()
-  longest = lines.map(line => line.char_count()).max() else return []
+  longest = lines.map(line => unicode.display_width(printable(line))).max() else return []
   leading = F64(speech.height) / F64(lines.size)
   size = min(0.85 * leading, 1.5 * F64(speech.width) / F64(max(longest, 1)))
   var rows = List<Html>()

@@ -28,12 +28,37 @@ def verdict_on(page):
     checked = run("check", "page.json", "report.json")
     assert solved.returncode == checked.returncode == EXIT_CODES[verdict], page
     if verdict == "solved":
-        ElementTree.fromstring(run("draw", "page.json", "report.json").stdout)
+        check_picture(page, report, run("draw", "page.json", "report.json").stdout)
     for problem in report.get("problems", []):
         if problem["verdict"] == "impossible":
             Path("page.json").write_text(json.dumps(with_only(page, problem["balloons"])))
             assert run("solve", "page.json").returncode == EXIT_CODES["impossible"], (problem["balloons"], page)
     return verdict
+
+
+def check_picture(page, report, svg):
+    """The guides are the page's own outlines, and all other ink is clipped to the audited shapes."""
+
+    def tags(parent):
+        return [child.tag.split("}")[1] for child in parent]
+
+    def points(corners):
+        return " ".join(f"{x},{y}" for x, y in corners)
+
+    guides, ink = picture = ElementTree.fromstring(svg)
+    drawn = [shape.get("points") for shape in guides if shape.get("points")]
+    assert drawn == [points(area["outline"]) for area in page["panels"] + page["faces"]], page
+    assert not any(element.get("transform") for element in picture.iter())
+    assert tags(ink) == ["clipPath", "g"] * len(report["balloons"]), page
+    assert len({clip.get("id") for clip in ink[::2]}) == len(report["balloons"])
+    for balloon, clip, group in zip(report["balloons"], ink[::2], ink[1::2]):
+        ellipse, (left, right) = balloon["ellipse"], balloon["tail"]["base"]
+        numbers = zip(["cx", "cy", "rx", "ry"], [*ellipse["center"], ellipse["rx"], ellipse["ry"]])
+        assert tags(clip) == ["ellipse", "polygon"]
+        assert clip[0].attrib == {name: str(number) for name, number in numbers}
+        assert clip[1].attrib == {"points": points([left, balloon["tail"]["tip"], right])}
+        assert group.attrib == {"clip-path": f"url(#{clip.get('id')})"}
+        assert group.find("{*}text").text == balloon["id"]
 
 
 def with_only(page, ids):
@@ -96,6 +121,13 @@ assert tight["solved"] >= 5 and tight["impossible"] > tight["gave_up"], tight
 for reach in (40, 1_000_000):
     odd = tally(15, lambda rng: scribble(rng, reach))
     assert odd["solved"] and odd["impossible"], odd
+
+# This balloon's only place is a hair from the face, where a stroke outside its rim would cover it.
+snug = {
+    "panels": [{"outline": [[0, 0], [144, 0], [144, 74], [0, 74]], "speeches": [speech(1, 92, 42, [143, 73])]}],
+    "faces": [{"outline": [[0, 0], [21, 0], [21, 11], [0, 11]]}],
+}
+assert verdict_on(snug) == "solved"
 
 # Each of these is far beyond a real page in one way.
 assert verdict_on(strip(Random(0), panels=40, speeches=4, side=700)) == "solved"
