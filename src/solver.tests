@@ -1,3 +1,4 @@
+import ./gaps
 import ./geometry { Point }
 import ./samples { page_of, panel, rectangle, speech }
 
@@ -24,6 +25,48 @@ test "with room to spare, a balloon is above its speaker on a short tail" {
   balloon = solved(page)[0]
   expect balloon.ellipse.center.y < 0
   expect balloon.tail.tip.distance_squared(balloon.tail.base[0]) < 40 * 40
+}
+
+// From the middle of the base to the tip. The search aims for twice `tail_width`, which is 32.
+fn tail_length(balloon: Balloon) -> F64 {
+  Tail { base, tip } = balloon.tail
+  F64(base[0].x + base[1].x - 2 * tip.x).hypot(F64(base[0].y + base[1].y - 2 * tip.y)) / 2.0
+}
+
+// People stand in a row, at x = 200, 450 and 700. `speakers` says who has each turn.
+fn conversation(speakers: [Int], direction: Str) -> Page {
+  speeches =
+    List.filled_by(speakers.size, turn => said("s{turn}", turn, (200 + 250 * speakers[turn], 420)))
+  faces = [200, 450, 700].map(x => rectangle(x - 35, 355, x + 35, 445))
+  page_of([panel(rectangle(0, 0, 900, 600), speeches)], faces[..], direction)
+}
+
+test "every tail of a conversation is short, whoever speaks first" {
+  speakers: List<Int> =
+    each([0, 1], [2, 0], [0, 1, 2], [2, 1, 0], [0, 1, 0], [1, 1, 1], [0, 2, 0, 2])
+  page = conversation(speakers, each("left_to_right", "right_to_left"))
+  for balloon in solved(page) { expect 28.0 <= tail_length(balloon) <= 42.0 }
+}
+
+test "where a tail has to be long, it's no longer than in a layout that was made by hand" {
+  // The panel is too narrow for a row, so the first tail has to pass the second balloon.
+  speeches = [said("a", 1, (15, 585)), said("b", 2, (130, 585))]
+  page = page_of([panel(rectangle(0, 0, 220, 600), speeches)])
+  stacked = [(0, Point(80, 430)), (1, Point(140, 510))].map(
+    ((index, center)) => scoring.Scene(page, page.speeches[index]).place(page, center)
+  )
+  by_hand = with_evidence(page, stacked)
+  expect verify.faults(page, by_hand) == []
+  expect solved(page).sum(tail_length) <= by_hand.sum(tail_length)
+}
+
+test "with room to spare, the balloons of one speaker keep the style's spacing" {
+  layout = solved(conversation([1, 1, 1, 1], "left_to_right"))
+  for later, balloon in layout {
+    for earlier in layout[..later] {
+      expect gaps.between(earlier.shape(:ellipse), balloon.shape(:ellipse), 8.0).width >= 7.5
+    }
+  }
 }
 
 test "a balloon finds the only place that it fits" {

@@ -7,6 +7,7 @@ import subprocess
 from collections import Counter
 from pathlib import Path
 from random import Random
+from statistics import mean
 from xml.etree import ElementTree
 
 from audit import audit
@@ -113,7 +114,17 @@ def tally(count, make):
     return Counter(verdict_on(make(Random(seed))) for seed in range(count))
 
 
-assert tally(10, lambda rng: strip(rng, panels=2, speeches=5, side=700)) == {"solved": 10}
+def tail_lengths(page):
+    assert verdict_on(page) == "solved"
+    tails = [balloon["tail"] for balloon in json.loads(Path("report.json").read_text())["balloons"]]
+    return [math.dist(tail["tip"], [mean(pair) for pair in zip(*tail["base"])]) for tail in tails]
+
+
+# The search aims for 32 units. Where one person has many turns, a few tails have to go further.
+talks = [strip(Random(seed), panels=2, speeches=5, side=700) for seed in range(10)]
+lengths = sorted(length for page in talks for length in tail_lengths(page))
+assert len(lengths) == 100 and mean(lengths) <= 43, lengths
+assert lengths[0] >= 28 and lengths[89] <= 50 and lengths[-1] <= 140, lengths
 
 tight = tally(20, lambda rng: strip(rng, panels=1, speeches=2, side=230))
 assert tight["solved"] >= 5 and tight["impossible"] > tight["gave_up"], tight
