@@ -64,6 +64,12 @@ pub spec fn fit_together(page: Page, earlier: Size, later: Size, layout: [Balloo
 
 // Where the center of one of the page's speeches may be. A region is a list of these.
 pub data Range { speech: Size, box: Bounds }
+  where is_side(box.left) and is_side(box.top) and is_side(box.right) and is_side(box.bottom)
+
+// A box's side is at most a radius and one unit past a coordinate, so its tests can't overflow.
+pub fn is_side(position: Int) -> Bool {
+  -4 * geometry.max_coordinate - 1 <= position <= 4 * geometry.max_coordinate
+}
 
 // `named` are positions in the page's list of speeches.
 pub fn proves(page: Page, named: [Size], steps: [Step]) -> Bool {

@@ -56,6 +56,7 @@ pub spec fn are_sound(page: Page, problems: [Problem]) -> Bool {
 
 pub fn Impossible.holds_for(self, page: Page) -> Bool {
   claim if result { @is_true_of(page) }
+  claim never panics
 
   var named = List<Size>()
   for id in @balloons {

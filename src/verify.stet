@@ -19,6 +19,7 @@ pub type Fault = wrong_count | flawed(speech: Size, Flaw)
 
 pub fn faults(page: Page, layout: [Balloon]) -> List<Fault> {
   claim if result.is_empty() { rules.is_valid(page, layout) }
+  claim never panics
 
   if layout.size != page.speeches.size { return [:wrong_count] }
   var found = List<Fault>()

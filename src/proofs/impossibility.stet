@@ -45,7 +45,7 @@ proof fn center_is_bounded(page: Page, index: Size, panel: Bounds, box: Bounds) 
   require box.top == panel.top + speech.ry, box.bottom == panel.bottom - speech.ry - 1
 
   claim every layout: List<Balloon> {
-    if fits(page, index, layout) { Range { speech: index, box }.has(layout) }
+    if fits(page, index, layout) { box.has(layout[index].ellipse.center) }
   } by {
     ellipse_is_bounded(layout[index].ellipse, speech.panel.outline, panel)
   }
