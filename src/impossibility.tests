@@ -1,3 +1,4 @@
+import ./page { Direction }
 import ./samples { page_of, panel, rectangle, speech }
 
 // Each ellipse measures 142 by 72.
@@ -37,4 +38,20 @@ type Index = Int where 0 <= it <= 2
 
 test "no steps prove a roomy page impossible" (named: List<Index>, steps: List<Step>) {
   expect not proves(two_in(600, 600), named.map(index => Size(index)), steps)
+}
+
+test "a row that's misread in one direction isn't in the other" {
+  (direction, a_left, b_left, is_misread) = each(
+    (Direction.left_to_right, 300, 100, true),
+    (Direction.left_to_right, 100, 300, false),
+    (Direction.right_to_left, 300, 100, false),
+    (Direction.right_to_left, 100, 300, true),
+  )
+
+  row = [(0, a_left), (1, b_left)].map(((index, left)) => Range {
+    speech: index,
+    box: Bounds { left, top: 40, right: left + 50, bottom: 50 },
+  })
+
+  expect closes(Page { ..two_in(500, 90), direction }, row, :disorder(0, 1)) == is_misread
 }

@@ -123,3 +123,25 @@ test "a search that gives up says so, and claims nothing" with scenarios {
     expect run_command("check page report").exit_code == 4
   })
 }
+
+test "one proof makes the exit code 3, and the panel that was given up on is still named"
+    with scenarios {
+  with_tool(() => {
+    panels = [
+      panel(rectangle(0, 0, 200, 300), [speech("a", 1, (92, 42), (100, 150))]),
+      panel(rectangle(300, 0, 500, 300), [speech("huge", 2, (400, 42), (400, 150))]),
+    ]
+    write_file("page", page_text(panels, [
+      rectangle(0, 120, 200, 130),
+      rectangle(0, 170, 200, 180),
+    ]))
+    solved = run_command("solve page")
+    lines = solved.stderr.lines()
+    expect (solved.exit_code, lines.size) == (3, 2)
+    expect lines[0].starts_with(`balloons: the search gave up on "a", though`)
+    expect lines[1]
+      == `balloons: proved impossible: "huge" can't be placed without leaving the panel`
+    write_file("report", solved.stdout)
+    expect run_command("check page report").exit_code == 3
+  })
+}

@@ -86,3 +86,24 @@ test "a later balloon starts no higher, and goes back only on a new row" {
   expect rules.reads_before(:right_to_left, first, Ellipse { ..first, center: Point(-x, y) })
     == is_later
 }
+
+test "a tail that runs through the next balloon is a fault" {
+  var layout = by_hand()
+  layout[0].tail.tip = Point(300, 60)
+  expect faults(duet(), layout).has(:flawed(1, :touches(:ellipse, 0, :tail)))
+}
+
+test "a fault's message names the balloons that are at fault" {
+  (flaw, named, message): (Flaw, List<Size>, Str) = each(
+    (:missing, [1], `balloon 2 should be that of "b"`),
+    (:wrong_size, [1], `the ellipse of "b" isn't the one that fits its text`),
+    (:tail_misaimed, [1], `the tail of "b" doesn't lead to its speaker`),
+    (:leaves_panel(:ellipse), [1], `the balloon of "b" may leave its panel`),
+    (:covers_face(:tail, 1), [1], `the tail of "b" may cover face 2`),
+    (:touches(:tail, 0, :ellipse), [0, 1], `the tail of "b" may touch the balloon of "a"`),
+    (:out_of_order(0), [0, 1], `"b" isn't read after "a"`),
+  )
+
+  expect Fault.flawed(1, flaw).describe(duet()) == message
+  expect Fault.flawed(1, flaw).speeches() == named
+}
