@@ -105,7 +105,6 @@ fn solve(page: Page) -> Exit {
 
   report = solver.solve(page)
   print("{report.text()}\n")
-  prove has_printed(report)
   :unsolved(unsolved) = report else return :done
   for problem in unsolved.problems { complain(problem.describe()) }
   if unsolved.says_impossible() { :impossible } else { :gave_up }

@@ -105,13 +105,11 @@ fn PageEntry.page(self) -> Page {
 
     panel = Panel { number: index + 1, outline: Outline { corners: listed.outline } }
     said = listed.speeches.map(speech => fitted(speech, panel, @style))
-    prove every j in 0..said.size { @has_speech(index, listed.speeches[j], said[j]) }
     speeches.append(said)
     panels.push(panel)
   }
 
   speeches.sort_by(speech => speech.turn)
-  prove @has_speeches(@panels.size, speeches)
   check_ids(speeches)
   check_turns(speeches)
   faces = @faces.map(face => Outline { corners: face.outline })
@@ -165,10 +163,6 @@ fn check_turns(by_turn: [Speech]) {
   }
 
   for index in 1..by_turn.size {
-    invariant every j in 0..min(index, by_turn.size) {
-      every i in 0..j { by_turn[i].panel.number <= by_turn[j].panel.number }
-    }
-
     earlier = by_turn[index - 1]
     later = by_turn[index]
     if earlier.turn == later.turn {

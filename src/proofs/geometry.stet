@@ -56,6 +56,7 @@ proof fn dot_is_less(a: Int, b: Int, limit: Int, x: Int, y: Int, radius: Int) {
   require radius > 0, square(x) + square(y) <= square(radius)
   claim a * x + b * y < limit * radius
 
+  // This is Lagrange's identity.
   prove square(a * x + b * y) + square(a * y - b * x)
     == (square(a) + square(b)) * (square(x) + square(y))
   prove square(a * y - b * x) >= 0
