@@ -10,8 +10,8 @@
 2. Tails never cross, and no balloon or tail touches another speech's.
 3. Every balloon and its tail stay inside their panel.
 4. A reader meets the balloons in the order that they're spoken.
-5. Every speech gets a balloon that holds all its text, with a tail that points at its speaker.
-6. I'm never told that a page is impossible when it has a layout.
+5. Every speech gets a balloon that holds all its text and padding, with a tail that points at its speaker.
+6. I'm never told that a page is impossible when it has a layout, or that some balloons are when they could be placed alone.
 7. The check never accepts a layout that breaks these rules, whatever evidence comes with it.
 
 ## Other rules
