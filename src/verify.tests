@@ -52,6 +52,12 @@ test "a tail has to be narrow, attached, on target and long enough" {
   expect faults_after(balloon => balloon.tail.tip = Point(301, 138)) == []
 }
 
+test "a tail whose tip is on target, but that points somewhere else, is misaimed" {
+  x = each(235, 365)
+  expect faults_after(balloon => balloon.tail.base = [Point(x, 54), Point(x, 66)])
+    == [:flawed(1, :tail_misaimed)]
+}
+
 test "a graze of a face or a border is a fault, and so is a face that's wholly hidden" {
   expect faults_after(balloon => balloon.tail.tip = Point(300, 150))
     == [:flawed(1, :covers_face(:tail, 1))]
