@@ -63,3 +63,25 @@ pub proof fn no_text_spills(page: Page, layout: [Balloon], i: Size, spot: Spot) 
     layout[i].ellipse.covers(spot)
   }
 }
+
+spec fn is_in_line(spot: Spot, from: Point, to: Point) -> Bool {
+  (to.x - from.x) * (spot.y - from.y * spot.scale)
+    == (to.y - from.y) * (spot.x - from.x * spot.scale)
+}
+
+// The line from the center to the speaker runs the length of the tail, from its base to its tip.
+pub proof fn tails_point_at_speakers(page: Page, layout: [Balloon], i: Size) {
+  require is_valid(page, layout), i < layout.size
+
+  spec center = layout[i].ellipse.center
+  spec speaker = page.speeches[i].speaker
+  spec tail = layout[i].tail
+
+  claim any spot: Spot {
+    is_between(spot, tail.base[0], tail.base[1]) and is_in_line(spot, center, speaker)
+  }
+
+  claim any spot: Spot {
+    is_between(spot, center, speaker) and tail.tip.is_within(1, spot)
+  }
+}
