@@ -95,6 +95,14 @@ pub spec fn Point.is_near(self, distance: Int, shape: Shape) -> Bool {
   any spot: Spot { shape.covers(spot) and @is_within(distance, spot) }
 }
 
+pub spec fn Spot.is_in_line_with(self, from: Point, to: Point) -> Bool {
+  (to.x - from.x) * (@y - from.y * @scale) == (to.y - from.y) * (@x - from.x * @scale)
+}
+
+pub spec fn line_meets(from: Point, to: Point, shape: Shape) -> Bool {
+  any spot: Spot { shape.covers(spot) and spot.is_in_line_with(from, to) }
+}
+
 pub spec fn Spot.is_before(self, line: Line) -> Bool { line.a * @x + line.b * @y < line.c * @scale }
 
 pub fn squared(n: Int) -> i128 { i128(n) * n }
@@ -119,6 +127,15 @@ pub fn Point.reaches_segment(self, distance: Length, from: Point, to: Point) -> 
   along = (@x - from.x) * (to.x - from.x) + (@y - from.y) * (to.y - from.y)
   proof near_the_middle(self, distance, from, to, along, length_squared)
   0 < along < length_squared and squared(turn(from, to, self)) <= squared(distance) * length_squared
+}
+
+// Whether the endless line through `from` and `to` meets the segment between the two ends.
+pub fn passes_between(from: Point, to: Point, ends: [Point; 2]) -> Bool {
+  claim if result { line_meets(from, to, segment(ends[0], ends[1])) }
+
+  (first, second) = (turn(from, to, ends[0]), turn(from, to, ends[1]))
+  proof meets_between(from, to, ends[0], ends[1], first, second)
+  first <= 0 <= second or second <= 0 <= first
 }
 
 pub fn Ellipse.top(self) -> Int { @center.y - @ry }

@@ -64,13 +64,16 @@ pub spec fn is_attached(page: Page, ellipse: Ellipse, tail: Tail) -> Bool {
 // A tip is rounded to whole units, so it may be this far off the line to the speaker.
 pub const aim_tolerance = 1
 
-// The tip is on the way from the center to the speaker. It ends near the speaker, or near an
-// outline that keeps it from them: that of a face that they're in, or of a panel that they're not.
-pub spec fn is_aimed(page: Page, speech: Speech, center: Point, tip: Point) -> Bool {
+// The line from the center to the speaker runs through the base and on to the tip. That ends near
+// the speaker, or near an outline that keeps it from them: that of a face that they're in, or of a
+// panel that they're not.
+pub spec fn is_aimed(page: Page, speech: Speech, center: Point, tail: Tail) -> Bool {
+  tip = tail.tip
   gap = page.style.tail_gap
   speaker = speech.speaker.spot()
   border = speech.panel.outline
-  tip.is_near(aim_tolerance, geometry.segment(center, speech.speaker))
+  geometry.line_meets(center, speech.speaker, geometry.segment(tail.base[0], tail.base[1]))
+    and tip.is_near(aim_tolerance, geometry.segment(center, speech.speaker))
     and (tip.is_within(gap, speaker)
       or (border.side_of_spot(speaker) == :outside and border.is_near(gap, tip))
       or any face in page.faces {
@@ -84,7 +87,7 @@ pub spec fn is_well_placed(page: Page, speech: Speech, balloon: Balloon) -> Bool
     and balloon.ellipse.ry == speech.ry
     and speech.fits_in(balloon.ellipse)
     and is_attached(page, balloon.ellipse, balloon.tail)
-    and is_aimed(page, speech, balloon.ellipse.center, balloon.tail.tip)
+    and is_aimed(page, speech, balloon.ellipse.center, balloon.tail)
     and is_in_the_clear(page, speech, :ellipse(balloon.ellipse))
     and is_in_the_clear(page, speech, balloon.tail.shape())
 }

@@ -34,6 +34,18 @@ test "wherever there's room for a tail, it's one that the check accepts" (
   aimed = aim(page, Point(x, y))
   if aimed.length >= 3.0 { expect aimed.tail is not none }
   if aimed.tail is some(tail) {
-    expect verify.is_aimed(page, page.speeches[0], Point(x, y), tail.tip)
+    expect verify.is_aimed(page, page.speeches[0], Point(x, y), tail)
+  }
+}
+
+test "the narrowest tail is on target too, though its corners are rounded" (
+  x: Position,
+  y: Position,
+  width: TextSide,
+  height: TextSide,
+) {
+  page = Page { ..scene((0, 10), (width, height)), style: Style { tail_width: each(4, 5) } }
+  if aim(page, Point(x, y)).tail is some(tail) {
+    expect verify.is_aimed(page, page.speeches[0], Point(x, y), tail)
   }
 }

@@ -43,7 +43,7 @@ fn own_flaw(page: Page, speech: Speech, balloon: Balloon) -> Flaw? {
   if trespass(page, speech, balloon, :ellipse) is some(flaw) { return flaw }
   if trespass(page, speech, balloon, :tail) is some(flaw) { return flaw }
   if not is_attached(page, balloon.ellipse, balloon.tail) { return :tail_malformed }
-  if not is_aimed(page, speech, balloon.ellipse.center, balloon.tail.tip) { return :tail_misaimed }
+  if not is_aimed(page, speech, balloon.ellipse.center, balloon.tail) { return :tail_misaimed }
   none
 }
 
@@ -68,12 +68,14 @@ pub fn is_attached(page: Page, ellipse: Ellipse, tail: Tail) -> Bool {
     and geometry.turn(tail.tip, left, right) != 0
 }
 
-pub fn is_aimed(page: Page, speech: Speech, center: Point, tip: Point) -> Bool {
-  claim if result { rules.is_aimed(page, speech, center, tip) }
+pub fn is_aimed(page: Page, speech: Speech, center: Point, tail: Tail) -> Bool {
+  claim if result { rules.is_aimed(page, speech, center, tail) }
 
+  tip = tail.tip
   gap = page.style.tail_gap
   border = speech.panel.outline
-  tip.reaches_segment(rules.aim_tolerance, center, speech.speaker)
+  geometry.passes_between(center, speech.speaker, tail.base)
+    and tip.reaches_segment(rules.aim_tolerance, center, speech.speaker)
     and (tip.distance_squared(speech.speaker) <= gap * gap
       or (border.side_of(speech.speaker) == :outside and border.passes_within(gap, tip))
       or page.faces.any(

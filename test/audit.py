@@ -76,6 +76,7 @@ def audit_tail(style, faces, speech, center, tail):
     need(covers(speech, center, left) and covers(speech, center, right), "the tail is attached")
     need(not covers(speech, center, tip) and turn(tip, left, right), "the tail can be seen")
     need(is_near(left, right, right, style["tail_width"]), "the tail is narrow")
+    need(turn(center, speaker, left) * turn(center, speaker, right) <= 0, "the base is on the way")
     need(is_near(tip, center, speaker, 1), "the tail is aimed")
     stops = [(speaker, speaker)]
     stops += [edge for face in faces if encloses(face, speaker) for edge in edges(face)]

@@ -132,3 +132,39 @@ proof fn near_the_middle(
     near_a_blend(point, distance, from, whole - along, to, along)
   }
 }
+
+// The line meets the segment where each end is weighed by the other's distance from the line.
+proof fn meets_between(from: Point, to: Point, left: Point, right: Point, first: Int, second: Int) {
+  require first == turn(from, to, left), second == turn(from, to, right)
+  claim if first <= 0 <= second or second <= 0 <= first {
+    line_meets(from, to, segment(left, right))
+  }
+
+  if first == 0 {
+    meets_at_a_blend(from, to, left, 1, right, 0)
+  } else if first < 0 <= second {
+    meets_at_a_blend(from, to, left, second, right, -first)
+  } else if second <= 0 < first {
+    meets_at_a_blend(from, to, left, -second, right, first)
+  }
+}
+
+proof fn meets_at_a_blend(
+  from: Point,
+  to: Point,
+  left: Point,
+  left_weight: Int,
+  right: Point,
+  right_weight: Int,
+) {
+  require left_weight >= 0, right_weight >= 0, left_weight + right_weight > 0
+  require left_weight * turn(from, to, left) + right_weight * turn(from, to, right) == 0
+  claim line_meets(from, to, segment(left, right))
+
+  spot = blend(left, left_weight, right, right_weight)
+  prove spot.is_in_line_with(from, to)
+  prove Triangle { a: left, b: right, c: right }.blends_to(
+    Weights { a: left_weight, b: right_weight, c: 0 },
+    spot,
+  )
+}
