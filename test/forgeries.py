@@ -41,3 +41,25 @@ def impossible(*proof):
 # Splits between whole numbers drop the centers at 71 and 72, and leave only empty boxes.
 EMPTY = {"no_room": 0}
 expect_refused(PAGE, impossible({"split": [0, "x", 70.5]}, EMPTY, {"split": [0, "x", 71.25]}, EMPTY, EMPTY))
+
+
+def with_one_fraction(value):
+    """Yields a copy for each number in the value, in which that number is a hair larger."""
+    if isinstance(value, int):
+        yield value + 2**-20
+    elif isinstance(value, list):
+        for at, item in enumerate(value):
+            yield from (value[:at] + [changed] + value[at + 1 :] for changed in with_one_fraction(item))
+    elif isinstance(value, dict):
+        for key, item in value.items():
+            yield from (value | {key: changed} for changed in with_one_fraction(item))
+
+
+# Every test is exact only on whole numbers, so a fraction is refused wherever it is, in either file.
+BLOCKED = PAGE | {"faces": [{"outline": [[70, 30], [80, 30], [80, 40]]}]}
+for page, verdict in [(PAGE, "solved"), (BLOCKED, "impossible")]:
+    Path("page.json").write_text(json.dumps(page))
+    report = json.loads(run("solve", "page.json").stdout)
+    assert audit(page, report) == verdict
+    for forged in with_one_fraction([page, report]):
+        expect_refused(*forged)
