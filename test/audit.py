@@ -15,6 +15,12 @@ def need(condition, what):
         raise ValueError(f"not shown: {what}")
 
 
+def has_fraction(value):
+    if isinstance(value, dict):
+        value = list(value.values())
+    return any(map(has_fraction, value)) if isinstance(value, list) else isinstance(value, float)
+
+
 def edges(outline):
     return list(zip(outline, outline[1:] + outline[:1]))
 
@@ -146,6 +152,7 @@ def audit_proof(page, faces, named, steps):
 
 def audit(page, report):
     """Returns "solved", "impossible" or "gave_up", or raises an error if the evidence is wrong."""
+    need(not has_fraction([page, report]), "every number is whole")
     style = DEFAULT_STYLE | page.get("style", {})
     faces = [face["outline"] for face in page["faces"]]
     speeches = speeches_of(page, style)
