@@ -93,6 +93,14 @@ test "balloons of overlapping panels keep clear of each other" {
   expect solved(page).map(balloon => balloon.id) == ["a", "b", "c"]
 }
 
+test "a speaker on the outline of a face is in that face, though the panel crops it there" {
+  page = page_of(
+    [panel(rectangle(0, 0, 400, 400), [said("a", 1, (200, 400))])],
+    [rectangle(150, 300, 250, 400)],
+  )
+  expect solve(page) is :solved(_)
+}
+
 test "a speaker who's walled in makes the search give up, on that balloon alone" {
   ring = "[[200,200],[300,200],[300,300],[200,300],[200,200],[210,210],[210,290],[290,290],[290,210],[210,210]]"
   speeches = [said("a", 1, (500, 120)), said("b", 2, (250, 250))]
