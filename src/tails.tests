@@ -49,3 +49,34 @@ test "the narrowest tail is on target too, though its corners are rounded" (
     expect verify.is_aimed(page, page.speeches[0], Point(x, y), tail)
   }
 }
+
+// On so coarse a grid, a speaker is often on a corner or an edge.
+type Cell = Int where -2 <= it <= 2
+type GridPoint = (Cell, Cell)
+
+// A page with a notched panel and one face. `flip` multiplies each x and y.
+fn flipped_page(face: [GridPoint; 3], speaker: GridPoint, flip: (Int, Int)) -> Page {
+  border: List<GridPoint> = [(-2, -2), (2, -2), (2, 2), (1, 2), (0, 0), (-1, 2), (-2, 2)]
+  said = speech("a", 1, (9, 9), (100 * speaker.0 * flip.0, 100 * speaker.1 * flip.1))
+  page_of([panel(flipped_outline(border, flip), [said])], [flipped_outline(face, flip)])
+}
+
+fn flipped_outline(corners: [GridPoint], flip: (Int, Int)) -> Text {
+  "[{corners.map(((x, y)) => "[{100 * x * flip.0},{100 * y * flip.1}]").join(",")}]"
+}
+
+test "a tail stops at the same place on a page that's flipped over, and the check agrees" (
+  face: [GridPoint; 3],
+  speaker: GridPoint,
+  start: GridPoint,
+) {
+  flip = each((-1, 1), (1, -1))
+  (x, y) = (70 * start.0 + 5, 70 * start.1 + 5)
+  center = Point(x * flip.0, y * flip.1)
+  flipped = flipped_page(face, speaker, flip)
+  expect aim(flipped, center).shortfall
+    == aim(flipped_page(face, speaker, (1, 1)), Point(x, y)).shortfall
+  if aim(flipped, center).tail is some(tail) {
+    expect verify.is_aimed(flipped, flipped.speeches[0], center, tail)
+  }
+}
