@@ -47,7 +47,7 @@ There's one balloon for each speech, in speaking order. To verify it, test these
 2. **Clearance.** The obstacles of an ellipse or a tail are the edges of its panel, the edges of every face, and every earlier ellipse and tail. For each obstacle, the shape's evidence has a line with ax + by < c on all of the shape, and ax + by > c on all of the obstacle. For an edge or a triangle, test the corners. An ellipse is all on its center's side if (ax + by − c)² > (a·rx)² + (b·ry)² at the center.
 3. **Side.** The center and the tip are inside the panel, and outside every face. Since the shapes meet no edge, so is the rest of them.
 4. **Order.** For every earlier balloon in the panel, this one's top is at or below that one's bottom, or else its top is no higher than that one's and its center is further along in the reading direction.
-5. **Tail.** Its base's corners are in the ellipse, at most `tail_width` apart, and not both to one side of the line through the center and the speaker. Its tip is outside the ellipse, not in line with the base, and within 1 of the segment from the center to the speaker. The tip is within `tail_gap` of the speaker, of the outline of a face that the speaker is in, or of the panel's outline if the speaker is outside it.
+5. **Tail.** Its base's corners are in the ellipse, at most `tail_width` apart, and not both to one side of the line through the center and the speaker. Its tip is outside the ellipse, not in line with the base, and within 1 of the segment from the center to the speaker. The tip is within `tail_gap` of the speaker, of the outline of a face that the speaker is in, or of the panel's outline if the speaker is outside it. A speaker who's exactly on an outline counts as in that face, or outside that panel.
 
 ## An unsolved report
 

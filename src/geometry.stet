@@ -11,6 +11,7 @@ pub const max_coefficient = 1 << 30
 
 pub type Coordinate = Int where -max_coordinate <= it <= max_coordinate
 pub type Length = Int where 1 <= it <= max_coordinate
+pub type Distance = Int where 0 <= it <= max_coordinate
 pub type Radius = Int where 1 <= it <= 3 * max_coordinate
 pub type Coefficient = Int where -max_coefficient <= it <= max_coefficient
 pub type Offset = Int where -(1 << 55) <= it <= (1 << 55)
@@ -117,7 +118,7 @@ pub fn turn(a: Point, b: Point, c: Point) -> Int {
 }
 
 // Whether some of the segment is within `distance` of this point.
-pub fn Point.reaches_segment(self, distance: Length, from: Point, to: Point) -> Bool {
+pub fn Point.reaches_segment(self, distance: Distance, from: Point, to: Point) -> Bool {
   claim if result { @is_near(distance, segment(from, to)) }
 
   proof near_an_end(self, distance, from, to)

@@ -1,5 +1,5 @@
 // The outlines of panels and faces. They may be concave, and may run in either direction.
-import ./geometry { Length, Line, Point, Shape, Spot, segment }
+import ./geometry { Distance, Line, Point, Shape, Spot, segment }
 
 part proofs/outline
 
@@ -56,7 +56,7 @@ pub spec fn Outline.is_near(self, distance: Int, point: Point) -> Bool {
   any index in 0..@corners.size { point.is_near(distance, @edge(index)) }
 }
 
-pub fn Outline.passes_within(self, distance: Length, point: Point) -> Bool {
+pub fn Outline.passes_within(self, distance: Distance, point: Point) -> Bool {
   claim if result { @is_near(distance, point) }
 
   for index, corner in @corners {
@@ -79,6 +79,13 @@ pub fn Outline.side_of(self, point: Point) -> Side {
   }
 
   if winding == 0 { :outside } else { :inside }
+}
+
+// Unlike `side_of`, this counts a point on the outline itself as being on both sides.
+pub fn Outline.side_includes(self, side: Side, point: Point) -> Bool {
+  claim if result { @side_of_spot(point.spot()) == side or @is_near(0, point) }
+
+  @side_of(point) == side or @passes_within(0, point)
 }
 
 // Whether the lines show that the shape is wholly on one side. A shape that meets no edge is all on

@@ -1,6 +1,7 @@
 // What a layout is, and what makes one valid. The module verify decides this from evidence.
 import json { Json }
 import ./geometry { Ellipse, Line, Point, Shape, Triangle, are_apart }
+import ./outline { Outline, Side }
 import ./page { Direction, Page, Speech }
 
 pub data Tail { base: [Point; 2], tip: Point }
@@ -70,15 +71,19 @@ pub const aim_tolerance = 1
 pub spec fn is_aimed(page: Page, speech: Speech, center: Point, tail: Tail) -> Bool {
   tip = tail.tip
   gap = page.style.tail_gap
-  speaker = speech.speaker.spot()
-  border = speech.panel.outline
   geometry.line_meets(center, speech.speaker, geometry.segment(tail.base[0], tail.base[1]))
     and tip.is_near(aim_tolerance, geometry.segment(center, speech.speaker))
-    and (tip.is_within(gap, speaker)
-      or (border.side_of_spot(speaker) == :outside and border.is_near(gap, tip))
+    and (tip.is_within(gap, speech.speaker.spot())
+      or (bars(speech.panel.outline, :outside, speech.speaker)
+        and speech.panel.outline.is_near(gap, tip))
       or any face in page.faces {
-        face.side_of_spot(speaker) == :inside and face.is_near(gap, tip)
+        bars(face, :inside, speech.speaker) and face.is_near(gap, tip)
       })
+}
+
+// The speaker is on the side of the outline where no tail may go, or on the outline itself.
+pub spec fn bars(outline: Outline, forbidden: Side, speaker: Point) -> Bool {
+  outline.side_of_spot(speaker.spot()) == forbidden or outline.is_near(0, speaker)
 }
 
 pub spec fn is_well_placed(page: Page, speech: Speech, balloon: Balloon) -> Bool {

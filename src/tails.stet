@@ -12,9 +12,9 @@ import ./verify
 pub type Target { speaker: Point, barriers: List<Outline> }
 
 pub fn Target.new(page: Page, speech: Speech) -> Target {
-  var barriers = page.faces.filter(face => face.side_of(speech.speaker) == :inside)
+  var barriers = page.faces.filter(face => face.side_includes(:inside, speech.speaker))
   border = speech.panel.outline
-  if border.side_of(speech.speaker) == :outside { barriers.push(border) }
+  if border.side_includes(:outside, speech.speaker) { barriers.push(border) }
   Target { speaker: speech.speaker, barriers }
 }
 

@@ -77,9 +77,9 @@ pub fn is_aimed(page: Page, speech: Speech, center: Point, tail: Tail) -> Bool {
   geometry.passes_between(center, speech.speaker, tail.base)
     and tip.reaches_segment(rules.aim_tolerance, center, speech.speaker)
     and (tip.distance_squared(speech.speaker) <= gap * gap
-      or (border.side_of(speech.speaker) == :outside and border.passes_within(gap, tip))
+      or (border.side_includes(:outside, speech.speaker) and border.passes_within(gap, tip))
       or page.faces.any(
-        face => face.side_of(speech.speaker) == :inside and face.passes_within(gap, tip)
+        face => face.side_includes(:inside, speech.speaker) and face.passes_within(gap, tip)
       ))
 }
 

@@ -42,6 +42,10 @@ def is_near(p, a, b, distance):
     return (a[0] + along * dx - p[0]) ** 2 + (a[1] + along * dy - p[1]) ** 2 <= distance**2
 
 
+def is_on(outline, p):
+    return any(is_near(p, a, b, 0) for a, b in edges(outline))
+
+
 def covers(speech, center, p):
     return sum(Fraction(p[i] - center[i], speech["radii"][i]) ** 2 for i in (0, 1)) <= 1
 
@@ -85,8 +89,9 @@ def audit_tail(style, faces, speech, center, tail):
     need(turn(center, speaker, left) * turn(center, speaker, right) <= 0, "the base is on the way")
     need(is_near(tip, center, speaker, 1), "the tail is aimed")
     stops = [(speaker, speaker)]
-    stops += [edge for face in faces if encloses(face, speaker) for edge in edges(face)]
-    stops += [] if encloses(speech["panel"], speaker) else edges(speech["panel"])
+    stops += [edge for face in faces if encloses(face, speaker) or is_on(face, speaker) for edge in edges(face)]
+    if is_on(speech["panel"], speaker) or not encloses(speech["panel"], speaker):
+        stops += edges(speech["panel"])
     need(any(is_near(tip, a, b, style["tail_gap"]) for a, b in stops), "the tail is long enough")
 
 
