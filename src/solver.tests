@@ -1,5 +1,6 @@
 import ./gaps
 import ./geometry { Point }
+import ./page { Style }
 import ./samples { page_of, panel, rectangle, speech }
 
 fn solved(page: Page) -> List<Balloon> {
@@ -67,6 +68,17 @@ test "with room to spare, the balloons of one speaker keep the style's spacing" 
       expect gaps.between(earlier.shape(:ellipse), balloon.shape(:ellipse), 8.0).width >= 7.5
     }
   }
+}
+
+fn cramped(width: Int, height: Int) -> Page {
+  speeches = [said("a", 1, (60, height - 40)), said("b", 2, (width - 60, height - 40))]
+  faces = [60, width - 60].map(x => rectangle(x - 35, height - 110, x + 35, height - 20))
+  page_of([panel(rectangle(0, 0, width, height), speeches)], faces[..])
+}
+
+test "a tail that may stop far short doesn't have to" {
+  expect solve(cramped(300, 220)) is :solved(_)
+  expect solve(Page { ..cramped(300, 220), style: Style { tail_gap: 100 } }) is :solved(_)
 }
 
 test "a balloon finds the only place that it fits" {
