@@ -81,6 +81,23 @@ test "a tail that may stop far short doesn't have to" {
   expect solve(Page { ..cramped(300, 220), style: Style { tail_gap: 100 } }) is :solved(_)
 }
 
+// Each of these sizes is a wish or an upper limit, so a layout that's valid stays valid as it
+// grows.
+test "no size in the style loses a layout by being generous" {
+  page = each(cramped(300, 220), cramped(230, 270))
+  size = each(100, 1_000, 1_000_000)
+  style = each(
+    Style { spacing: size },
+    Style { tail_width: size },
+    Style { tail_gap: size },
+    Style { spacing: size, tail_width: size, tail_gap: size },
+  )
+
+  generous = Page { ..page, style }
+  expect verify.faults(generous, solved(page)) == []
+  expect solve(generous) is :solved(_)
+}
+
 test "a balloon finds the only place that it fits" {
   page = page_of([panel(rectangle(0, 0, 144, 74), [said("a", 1, (143, 73))])])
   expect solved(page)[0].ellipse.center == Point(72, 37)
