@@ -17,6 +17,7 @@
 ## Other rules
 - A page always gets the same report. The search's effort is counted in steps, and not in time.
 - `spacing` is a wish. In a tight panel, balloons come closer than that, but never touch.
+- If the search fails in a panel, it tries again with any `spacing`, `tail_width` or `tail_gap` that's above its default cut down to that.
 - The search also prefers a tail that's at least twice as long as `tail_width`, a tip near the mouth, a balloon above its speaker, and one that keeps off an inset panel.
 - A face is protected from the balloons of every panel, and balloons of overlapping panels keep clear of each other.
 - If any panel fails, the report has no layout, and has a verdict for each panel that failed. One proof makes the exit code 3, even if the search gave up elsewhere.

@@ -3,7 +3,7 @@
 import random { Rng }
 import ./gaps
 import ./geometry { Bounds, Point }
-import ./page { Page }
+import ./page { Page, Style }
 import ./scoring { Placement, Scene, Score, score_pair }
 
 const attempts_per_round = 16
@@ -21,6 +21,25 @@ pub data Attempt { placements: List<Placement> = [], score: Score = Score {} }
 pub fn search(page: Page) -> Attempt {
   require not page.speeches.is_empty()
 
+  attempt = search_in_style(page)
+  style = modest(page.style)
+  if attempt.score.faults == 0 or style == page.style { return attempt }
+  search_in_style(Page { ..page, style })
+}
+
+// The search takes all the room that a style offers, which a tight panel may not have. These sizes
+// are only wishes and upper limits, so a layout with smaller ones still keeps the page's rules.
+fn modest(style: Style) -> Style {
+  usual = Style {}
+  Style {
+    ..style,
+    spacing: min(style.spacing, usual.spacing),
+    tail_width: min(style.tail_width, usual.tail_width),
+    tail_gap: min(style.tail_gap, usual.tail_gap),
+  }
+}
+
+fn search_in_style(page: Page) -> Attempt {
   scenes = page.speeches.map(speech => Scene(page, speech))
   var attempts = List<Attempt>()
   for round, moves in moves_by_round {

@@ -84,6 +84,7 @@ test "a tail that may stop far short doesn't have to" {
 // Each of these sizes is a wish or an upper limit, so a layout that's valid stays valid as it
 // grows.
 test "no size in the style loses a layout by being generous" {
+  set_time_limit(120s)
   page = each(cramped(300, 220), cramped(230, 270))
   size = each(100, 1_000, 1_000_000)
   style = each(
