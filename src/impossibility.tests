@@ -34,6 +34,10 @@ test "both halves of a split have to be closed, and no step may be left over" {
   expect not proves(two_in(342, 76), [0], steps)
 }
 
+test "a proof can't swell its regions by naming a balloon over and over" {
+  expect not proves(two_in(142, 500), List.filled(5_000, Size(0)), [:no_room(0)])
+}
+
 type Index = Int where 0 <= it <= 2
 
 test "no steps prove a roomy page impossible" (named: List<Index>, steps: List<Step>) {
