@@ -77,7 +77,12 @@ pub fn proves(page: Page, named: [Size], steps: [Step]) -> Bool {
 
   if named.any(speech => speech >= page.speeches.size) { return false }
   var open: List<List<Range>> = [whole_region(page, named)]
-  for step in steps {
+  for done, step in steps {
+    // Anyone may have written the steps, so each takes at most one box for each of the page's
+    // speeches.
+    invariant open.size <= done + 1
+    invariant every each_region in open { each_region.size <= page.speeches.size }
+
     invariant holds_every_layout(page, named, open)
     invariant every each_region in open { is_about(each_region, named) }
 
