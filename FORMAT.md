@@ -58,7 +58,7 @@ There's one balloon for each speech, in speaking order. To verify it, test these
 ]}
 ```
 
-A proof shows that the named balloons have no centers that pass the tests above, even without their tails. Its steps number those balloons from 0.
+A proof shows that the named balloons have no centers that pass the tests above, even without their tails. It can't have more names than the page has speeches, and its steps number those balloons from 0.
 
 Keep a stack of regions, each of which has a box of centers for each balloon. In the first, x runs from left + rx to right − rx − 1 of the panel's bounds, and y likewise. Each step pops a region, and the stack has to end empty.
 

@@ -75,6 +75,7 @@ pub fn is_side(position: Int) -> Bool {
 pub fn proves(page: Page, named: [Size], steps: [Step]) -> Bool {
   claim if result { is_impossible_alone(page, named) and is_impossible(page) }
 
+  if named.size > page.speeches.size { return false }
   if named.any(speech => speech >= page.speeches.size) { return false }
   var open: List<List<Range>> = [whole_region(page, named)]
   for done, step in steps {

@@ -168,6 +168,7 @@ def audit(page, report):
     by_id = {speech["id"]: speech for speech in speeches}
     proofs = [problem for problem in report["problems"] if problem["verdict"] == "impossible"]
     for problem in proofs:
+        need(len(problem["balloons"]) <= len(speeches), "there are no more names than speeches")
         audit_proof(page, faces, [by_id[name] for name in problem["balloons"]], problem["proof"])
     return "impossible" if proofs else "gave_up"
 
