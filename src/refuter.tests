@@ -26,6 +26,19 @@ test "a proof names no more balloons than it needs" {
   expect named_in(crowd(4, rectangle(0, 0, 180, 190))) == [[1, 2, 3]]
 }
 
+// This panel holds two large balloons and not three, and has corners to spare for tiny ones.
+fn mixed_crowd(are_large: [Bool]) -> Page {
+  speeches = List.filled_by(
+    are_large.size,
+    turn => speech("s{turn}", turn, if are_large[turn] { (92, 42) } else { (1, 1) }, (1, 1)),
+  )
+  page_of([panel(rectangle(0, 0, 180, 190), speeches)])
+}
+
+test "a proof leaves out the tiny balloons that speak between three large ones" {
+  expect named_in(mixed_crowd([true, false, true, false, true])) == [[0, 2, 4]]
+}
+
 test "two balloons fit, but not in reading order" {
   // The large balloon only fits the bottom of this flask, and then leaves the neck for the other.
   flask = "[[50,0],[110,0],[110,100],[155,100],[155,180],[5,180],[5,100],[50,100]]"
