@@ -39,6 +39,17 @@ test "a proof leaves out the tiny balloons that speak between three large ones" 
   expect named_in(mixed_crowd([true, false, true, false, true])) == [[0, 2, 4]]
 }
 
+test "whenever the others speak, a proof names just the balloons that can't be placed together" {
+  set_time_limit(120s)
+  are_large = List.filled_by(5, _ => each(false, true))
+  if are_large.count(is_large => is_large) != 3 { return }
+  page = mixed_crowd(are_large)
+  large = List.filled_by(5, turn => Size(turn)).filter(turn => are_large[turn])
+  found = refute(page, large)
+  expect found.map(one => one.named) == [large]
+  expect impossibility.proves(page, large, found[0].steps)
+}
+
 test "two balloons fit, but not in reading order" {
   // The large balloon only fits the bottom of this flask, and then leaves the neck for the other.
   flask = "[[50,0],[110,0],[110,100],[155,100],[155,180],[5,180],[5,100],[50,100]]"
