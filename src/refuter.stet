@@ -23,15 +23,23 @@ pub fn refute(page: Page, suspects: [Size]) -> List<Refutation> {
     if found.any(known => known.named.any(speech => named.has(speech))) { continue }
 
     var draft = Draft {}
-    region = whole_region(page, named)
-    if draft.close(page, region, changed: none) is not none {
-      found.push(Refutation { named, steps: draft.steps })
-    }
-
+    if draft.refute(page, named) is some(refutation) { found.push(narrowed(page, refutation)) }
     spent += draft.visited
   }
 
   found
+}
+
+// A run of speeches may take in bystanders, so this drops each one that a proof can do without.
+fn narrowed(page: Page, refutation: Refutation) -> Refutation {
+  var best = refutation
+  for speech in refutation.named {
+    var draft = Draft {}
+    others = best.named.filter(other => other != speech)
+    if draft.refute(page, others) is some(smaller) { best = smaller }
+  }
+
+  best
 }
 
 // The search placed all the other speeches, so a set with no suspect in it can't be impossible.
@@ -55,6 +63,11 @@ fn sets_to_try(page: Page, suspects: [Size]) -> List<List<Size>> {
 }
 
 type Draft { steps: List<Step> = [], visited: Int = 0 }
+
+fn Draft.refute(edit self, page: Page, named: [Size]) -> Refutation? {
+  _ = try @close(page, whole_region(page, named), changed: none)
+  Refutation { named, steps: @steps }
+}
 
 // Adds steps that close the region, and returns a bit for each balloon that they rely on.
 // `changed` is the balloon whose box was just split, as only it can have a new reason.
