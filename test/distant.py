@@ -3,6 +3,7 @@
 import json
 import math
 import os
+import resource
 import subprocess
 from pathlib import Path
 
@@ -23,12 +24,28 @@ CROWDED = {
 }
 
 
+def processor_seconds():
+    return resource.getrusage(resource.RUSAGE_CHILDREN).ru_utime
+
+
 def solve(panels=(), faces=()):
+    start = processor_seconds()
     faces = [oval(520, 1160, 10), oval(1400, 1160, 10), *faces]
     Path("page.json").write_text(json.dumps({"panels": [CROWDED, *panels], "faces": faces}))
     solved = subprocess.run([os.environ["PROGRAM"], "solve", "page.json"], capture_output=True, timeout=100)
     assert solved.returncode == 4, solved
-    return solved.stdout
+    return solved.stdout, processor_seconds() - start
 
 
-solve(faces=[oval(960, 2000 + 500 * row, 1000) for row in range(22)])
+DISTANT = {
+    "plain faces": {"faces": [oval(960, 2000 + 500 * row, 4) for row in range(1000)]},
+    "traced faces": {"faces": [oval(960, 2000 + 500 * row, 1000) for row in range(22)]},
+    "round panels": {"panels": [oval(960, 2000 + 500 * row, 1000) for row in range(22)]},
+}
+
+# Each should take about as long as the panel alone. The rest of the factor is for a noisy machine.
+report_alone, seconds_alone = solve()
+for name, things in DISTANT.items():
+    report, seconds = solve(**things)
+    assert report == report_alone, name
+    assert seconds < 3 * seconds_alone, (name, seconds, seconds_alone)
