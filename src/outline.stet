@@ -1,5 +1,5 @@
 // The outlines of panels and faces. They may be concave, and may run in either direction.
-import ./geometry { Distance, Line, Point, Shape, Spot, segment }
+import ./geometry { Bounds, Distance, Line, Point, Shape, Spot, segment }
 
 part proofs/outline
 
@@ -19,6 +19,8 @@ pub fn Outline.edge(self, index: Size) -> Shape {
 }
 
 pub fn Outline.edges(self) -> List<Shape> { List.filled_by(@corners.size, index => @edge(index)) }
+
+pub fn Outline.bounds(self) -> Bounds { Bounds.around(@corners) }
 
 pub spec data Vector { x: Int, y: Int }
 

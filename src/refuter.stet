@@ -16,7 +16,8 @@ pub data Refutation { named: List<Size>, steps: List<Step> }
 
 // Tries small sets of speeches first, so that a proof names few. The suspects are those that the
 // search couldn't place, in order, and no two of the results share a speech.
-pub fn refute(page: Page, suspects: [Size]) -> List<Refutation> {
+pub fn refute(excerpt: Page, suspects: [Size]) -> List<Refutation> {
+  page = Page { ..excerpt, faces: faces_in_reach(excerpt) }
   var found = List<Refutation>(), spent = 0
   for named in sets_to_try(page, suspects) {
     if spent >= total_budget { break }
@@ -28,6 +29,12 @@ pub fn refute(page: Page, suspects: [Size]) -> List<Refutation> {
   }
 
   found
+}
+
+// Every step looks through the faces, and only those that meet a speech's panel can matter.
+fn faces_in_reach(page: Page) -> List<Outline> {
+  panels = page.speeches.map(speech => speech.panel.outline.bounds())
+  page.faces.filter(face => panels.any(panel => panel.gap_to(face.bounds()) <= 0))
 }
 
 // A run of speeches may take in bystanders, so this drops each one that a proof can do without.

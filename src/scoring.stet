@@ -40,9 +40,7 @@ pub data Placement { panel: Size, ellipse: Ellipse, tail: Tail?, score: Score }
 
 type Obstacle { outline: Outline, bounds: Bounds }
 
-fn Obstacle.new(outline: Outline) -> Obstacle {
-  Obstacle { outline, bounds: Bounds.around(outline.corners) }
-}
+fn Obstacle.new(outline: Outline) -> Obstacle { Obstacle { outline, bounds: outline.bounds() } }
 
 // The gap to the nearest edge, or `enough` if that's less.
 fn Obstacle.gap_to(self, shape: Shape, enough: F64) -> F64 {

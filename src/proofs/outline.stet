@@ -167,7 +167,7 @@ proof fn sign_of_product(a: Int, b: Int) {
   claim (a * b > 0) == (product_sign(a, b) > 0) and (a * b < 0) == (product_sign(a, b) < 0)
 }
 
-pub proof fn inside_is_bounded(outline: Outline, bounds: geometry.Bounds, spot: Spot) {
+pub proof fn inside_is_bounded(outline: Outline, bounds: Bounds, spot: Spot) {
   require every corner in outline.corners { bounds.has(corner) }
   require spot.scale == 1, outline.side_of_spot(spot) == :inside
   claim bounds.left <= spot.x < bounds.right and bounds.top <= spot.y < bounds.bottom
@@ -178,11 +178,11 @@ pub proof fn inside_is_bounded(outline: Outline, bounds: geometry.Bounds, spot: 
 }
 
 // A ray from the left of the bounds meets every edge that passes its level. Others meet none.
-spec fn under_ray(bounds: geometry.Bounds, spot: Spot, corner: Point) -> Int {
+spec fn under_ray(bounds: Bounds, spot: Spot, corner: Point) -> Int {
   if spot.x < bounds.left and corner.y > spot.y { 1 } else { 0 }
 }
 
-proof fn crossings_from_afar(outline: Outline, bounds: geometry.Bounds, spot: Spot, count: Int) {
+proof fn crossings_from_afar(outline: Outline, bounds: Bounds, spot: Spot, count: Int) {
   require every corner in outline.corners { bounds.has(corner) }
   require spot.scale == 1, 1 <= count <= outline.corners.size
   require not (bounds.left <= spot.x < bounds.right and bounds.top <= spot.y < bounds.bottom)
