@@ -29,3 +29,15 @@ test "a line of wide letters is set small enough for its block" {
   rows = lettering(Speech { ..sample(), text }, Point(100, 60))
   expect rows[0].text().contains("font-size='{size}'")
 }
+
+// The guides in the order that they're painted, each on a line of its own.
+fn guides(page: Page) -> List<Text> {
+  svg(page, []).text().lines().filter(line => line.starts_with("<polygon")).map(line => "{line}")
+}
+
+fn is_opaque(guide: Str) -> Bool { not guide.contains("fill-opacity='0.") }
+
+test "an inset that's read first can be seen through the panel around it" {
+  page = page_of([panel(rectangle(10, 10, 200, 200), []), panel(rectangle(0, 0, 600, 400), [])])
+  expect not is_opaque(guides(page)[1])
+}
