@@ -49,6 +49,8 @@ def check_picture(page, report, svg):
     guides, ink = picture = ElementTree.fromstring(svg)
     drawn = [shape.get("points") for shape in guides if shape.get("points")]
     assert drawn == [points(area["outline"]) for area in page["panels"] + page["faces"]], page
+    opacities = [float(shape.get("fill-opacity", 1)) for shape in guides if shape.get("points")]
+    assert all(opacity <= 0.5 for opacity in opacities), "a guide hides those under it"
     assert not any(element.get("transform") for element in picture.iter())
     assert tags(ink) == ["clipPath", "g"] * len(report["balloons"]), page
     assert len({clip.get("id") for clip in ink[::2]}) == len(report["balloons"])
