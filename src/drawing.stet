@@ -13,10 +13,10 @@ pub fn svg(page: Page, layout: [Balloon]) -> Html {
 
   var guides = List<Html>(), balloons = List<Html>()
   for panel in page.panels {
-    guides.push(polygon(panel.outline.corners, "#e4ecf2", "black"))
+    guides.push(polygon(panel.outline.corners, "#bcd0df", "black"))
   }
 
-  for face in page.faces { guides.push(polygon(face.corners, "#f7d7b5", "#b5762f")) }
+  for face in page.faces { guides.push(polygon(face.corners, "#f5a555", "#b5762f")) }
   for index, speech in page.speeches {
     guides.push("<circle cx='{speech.speaker.x}' cy='{speech.speaker.y}' r='3' fill='#c0392b'/>\n")
     balloons.push(figure(index + 1, speech, layout[index]))
@@ -41,8 +41,9 @@ fn view_box(page: Page) -> Text {
 
 fn pair(point: Point) -> Text { "{point.x},{point.y}" }
 
+// Panels and faces may overlap in any order, so each lets the others show through.
 fn polygon(corners: [Point], fill: Str, stroke: Str) -> Html {
-  "<polygon points='{corners.map(pair).join(" ")}' fill='{fill}' stroke='{stroke}'/>\n"
+  "<polygon points='{corners.map(pair).join(" ")}' fill='{fill}' fill-opacity='0.4' stroke='{stroke}'/>\n"
 }
 
 // All of a speech's ink is clipped to the two shapes that were checked, since a face may be a hair
