@@ -162,7 +162,6 @@ proof fn meets_at_a_blend(
   claim line_meets(from, to, segment(left, right))
 
   spot = blend(left, left_weight, right, right_weight)
-  prove spot.is_in_line_with(from, to)
   prove Triangle { a: left, b: right, c: right }.blends_to(
     Weights { a: left_weight, b: right_weight, c: 0 },
     spot,
