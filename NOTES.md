@@ -23,4 +23,5 @@
 - If any panel fails, the report has no layout, and has a verdict for each panel that failed. One proof makes the exit code 3, even if the search gave up elsewhere.
 - Messages number the faces from 1, in the file's order.
 - `draw` refuses a layout that `check` would reject, and shows a speech's id if it has no text.
+- `draw` fills panels and faces translucently, so that none hides another.
 - `draw` clips a balloon's outline and words to its ellipse and tail, so the outline lies inside their edge.
