@@ -2,8 +2,9 @@
 
 ## Open questions about the spec
 - **May a tail cover its own speaker's face?** A speaker's position is usually a mouth, inside a face. We take "nothing covers a protected face" at its word, so the tail aims at the speaker and stops short of the outline.
-- **May an ellipse be reshaped to fit a tight spot?** We say no. Each block of text gets one ellipse, in the block's own proportions, and "impossible" is about those ellipses, centered on whole units.
-- **Who decides the order of the panels?** We say the artist, who lists them in reading order. The order of balloons is tested within each panel.
+- **May an ellipse be reshaped to fit a tight spot?** We say no. Each block of text gets one ellipse, in the block's own proportions, and "impossible" is about those ellipses. So a block of 92 by 42 is impossible in a panel of 130 by 400, where a taller ellipse would hold it.
+- **May a center be between whole units?** We say no, and "impossible" is about whole centers. That block is impossible in the panel `[[97,0],[195,53],[98,106],[0,53]]`, though its ellipse fits at (97.5, 53). The alternative is a proof that covers every center, and "gave up" for such a page.
+- **Who decides the order of the panels?** We say the artist, who lists them in reading order. The order of balloons is tested within each panel. So a page that lists its panels from the bottom up is still verified. The alternative is to refuse it, which needs a rule for insets and stacked panels.
 
 ## Rules that must always hold
 1. Nothing covers or even grazes a protected face, neither a balloon nor a tail.
