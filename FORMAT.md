@@ -19,7 +19,10 @@ An outline is three or more points, and may be concave. Its inside is where its 
 | `turn` | Its place in the conversation. Turns are unique, and rise from one panel to the next |
 | `width`, `height` | The size of its block of text |
 | `speaker` | The point that the tail aims at. It may be in a face, or off the panel |
+| `joined` | If `true`, it's joined to the speech just before it by turn. The default is `false` |
 | `text` | Optional words for `draw`, with `\n` between lines |
+
+A joined speech has to follow one in the same panel, with the same `speaker`, or the page is invalid. Speeches that are joined together form a chain, of any length, and a lone speech is a chain of one.
 
 | Style | Default | Meaning |
 |-|-|-|

@@ -29,6 +29,7 @@ pub data Speech {
   turn: Int,
   panel: Panel,
   speaker: Point,
+  joined: Bool,  // To the speech just before it.
   text: Text,
   width: Length,
   height: Length,
@@ -53,7 +54,16 @@ pub data Page {
   panels: List<Panel>,
   faces: List<Outline>,
   speeches: List<Speech>,
-} where every i in 1..speeches.size { speeches[i - 1].turn < speeches[i].turn }
+}
+  where every i in 1..speeches.size { speeches[i - 1].turn < speeches[i].turn }
+    and every i in 0..speeches.size { not speeches[i].joined or can_join(speeches, i) }
+
+// Whether the speech at `index` follows one by the same speaker, in the same panel.
+pub fn can_join(by_turn: [Speech], index: Int) -> Bool {
+  0 < index < by_turn.size
+    and by_turn[index - 1].panel.number == by_turn[index].panel.number
+    and by_turn[index - 1].speaker == by_turn[index].speaker
+}
 
 // How messages refer to the speech.
 pub fn Speech.name(self) -> Text { json.quote(@id) }

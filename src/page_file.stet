@@ -2,7 +2,7 @@
 import json { Json }
 import ./geometry { Length, Point }
 import ./outline { Corners, Outline }
-import ./page { Direction, Page, Panel, Speech, Style, radius_for }
+import ./page { Direction, Page, Panel, Speech, Style, can_join, radius_for }
 
 type Id = Text where not it.is_blank(), "can't be blank"
 
@@ -16,7 +16,15 @@ data PageEntry {
 data PanelEntry { outline: Corners, speeches: List<SpeechEntry> = [] }
 data FaceEntry { outline: Corners }
 
-data SpeechEntry { id: Id, turn: Int, width: Length, height: Length, speaker: Point, text: Text? }
+data SpeechEntry {
+  id: Id,
+  turn: Int,
+  width: Length,
+  height: Length,
+  speaker: Point,
+  joined: Bool = false,
+  text: Text?,
+}
 
 PageEntry is Json
 
@@ -78,6 +86,7 @@ spec fn PageEntry.has_speech(self, index: Int, listed: SpeechEntry, speech: Spee
     and speech.id == listed.id
     and speech.turn == listed.turn
     and speech.speaker == listed.speaker
+    and speech.joined == listed.joined
     and speech.text == (listed.text else listed.id)
     and speech.width == listed.width
     and speech.height == listed.height
@@ -112,6 +121,7 @@ fn PageEntry.page(self) -> Page {
   speeches.sort_by(speech => speech.turn)
   check_ids(speeches)
   check_turns(speeches)
+  check_joins(speeches)
   faces = @faces.map(face => Outline { corners: face.outline })
   Page { direction: @direction, style: @style, panels, faces, speeches }
 }
@@ -122,6 +132,7 @@ fn fitted(entry: SpeechEntry, panel: Panel, style: Style) -> Speech {
     turn: entry.turn,
     panel,
     speaker: entry.speaker,
+    joined: entry.joined,
     text: entry.text else entry.id,
     width: entry.width,
     height: entry.height,
@@ -173,6 +184,23 @@ fn check_turns(by_turn: [Speech]) {
       fail InvalidPage {
         reason: "{earlier.name()} is spoken before {later.name()}, but is in a later panel",
       }
+    }
+  }
+}
+
+fn check_joins(by_turn: [Speech]) {
+  claim succeeds == every i in 0..by_turn.size { not by_turn[i].joined or can_join(by_turn, i) }
+
+  for index, speech in by_turn {
+    if not speech.joined or can_join(by_turn, index) { continue }
+    if index == 0 {
+      fail InvalidPage { reason: "{speech.name()} is joined, but no speech comes before it" }
+    }
+
+    previous = by_turn[index - 1]
+    difference = if previous.panel.number == speech.panel.number { "speaker" } else { "panel" }
+    fail InvalidPage {
+      reason: "{speech.name()} is joined to {previous.name()}, which has a different {difference}",
     }
   }
 }

@@ -1,4 +1,4 @@
-import ./samples { page_of, page_text, panel, rectangle, speech }
+import ./samples { joined, page_of, page_text, panel, rectangle, speech }
 
 fn square_panel(speeches: [Text]) -> Text { panel(rectangle(0, 0, 300, 300), speeches) }
 fn said(id: Str, turn: Int) -> Text { speech(id, turn, (92, 42), (50, 50)) }
@@ -36,6 +36,21 @@ test "a conversation with no clear order is refused" {
     == `"b" is spoken before "a", but is in a later panel`
 }
 
+test "a speech is joined to the one before it by turn, wherever that's listed" {
+  speeches = page_of([square_panel([joined(said("b", 7)), said("a", 2)])]).speeches
+  expect speeches.map(each_one => each_one.joined) == [false, true]
+}
+
+test "a joined speech has to follow one by its speaker, in its panel" {
+  (first, last) = (said("a", 1), joined(said("c", 3)))
+  expect refusal(page_text([square_panel([said("d", 4), last])]))
+    == `"c" is joined, but no speech comes before it`
+  expect refusal(page_text([square_panel([first, last, speech("b", 2, (92, 42), (50, 51))])]))
+    == `"c" is joined to "b", which has a different speaker`
+  expect refusal(page_text([square_panel([first]), square_panel([last])]))
+    == `"c" is joined to "a", which has a different panel`
+}
+
 // With so few ids and turns, a list of these often has a clash.
 type Few = Int where 0 <= it <= 3
 type Line { panel: Few, id: Few, turn: Few }
@@ -59,6 +74,7 @@ test "a field that's left out has its documented default" {
   expect read_page.direction == :left_to_right
   expect read_page.style == Style { padding: 4, spacing: 8, tail_width: 16, tail_gap: 12 }
   expect read_page.speeches[0].text == "a"
+  expect not read_page.speeches[0].joined
 }
 
 test "a misspelled field can't leave faces unprotected" {

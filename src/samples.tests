@@ -13,6 +13,8 @@ pub fn speech(id: Str, turn: Int, size: (Int, Int), speaker: (Int, Int)) -> Text
     """
 }
 
+pub fn joined(entry: Str) -> Text { entry.replace(`"turn"`, `"joined":true,"turn"`) }
+
 pub fn panel(corners: Str, speeches: [Text]) -> Text {
   "\{\"outline\":{corners},\"speeches\":[{speeches.join(",")}]}"
 }
