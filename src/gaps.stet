@@ -1,7 +1,7 @@
 // Measures the space between shapes in floating point. It guides the search and suggests evidence,
 // but no verdict rests on it.
 import vectors { Vec2, vec2 }
-import ./geometry { Point, Shape, Triangle }
+import ./geometry { Point, Quadrilateral, Shape, Triangle }
 
 pub type Vector = Vec2<F64>
 
@@ -32,21 +32,22 @@ pub fn furthest(shape: Shape, direction: Vector) -> Vector {
       stretched = direction.times(radii)
       vector(ellipse.center) + stretched.times(radii).scale(1.0 / stretched.length())
     }
-    :triangle(Triangle { a, b, c }) => {
-      var best = vector(a)
-      for corner in [vector(b), vector(c)] {
-        if corner.dot(direction) > best.dot(direction) { best = corner }
-      }
-
-      best
-    }
+    :triangle(Triangle { a, b, c }) => further(further(vector(a), b, direction), c, direction)
+    :quadrilateral(Quadrilateral { a, b, c, d }) =>
+      further(further(further(vector(a), b, direction), c, direction), d, direction)
   }
+}
+
+fn further(best: Vector, corner: Point, direction: Vector) -> Vector {
+  if vector(corner).dot(direction) > best.dot(direction) { vector(corner) } else { best }
 }
 
 fn middle(shape: Shape) -> Vector {
   match shape {
     :ellipse(ellipse) => vector(ellipse.center)
     :triangle(Triangle { a, b, c }) => (vector(a) + vector(b) + vector(c)).scale(1.0 / 3.0)
+    :quadrilateral(Quadrilateral { a, b, c, d }) =>
+      (vector(a) + vector(b) + vector(c) + vector(d)).scale(0.25)
   }
 }
 

@@ -19,9 +19,10 @@ pub type Offset = Int where -(1 << 55) <= it <= (1 << 55)
 pub data Point { x: Coordinate, y: Coordinate }
 pub data Ellipse { center: Point, rx: Radius, ry: Radius }
 pub data Triangle { a: Point, b: Point, c: Point }
+pub data Quadrilateral { a: Point, b: Point, c: Point, d: Point }
 
 // A shape includes its boundary, so two shapes that only graze each other still share a spot.
-pub type Shape = ellipse(Ellipse) | triangle(Triangle)
+pub type Shape = ellipse(Ellipse) | triangle(Triangle) | quadrilateral(Quadrilateral)
 
 // The line ax + by = c. What has a lower ax + by is before it, and the rest is beyond it.
 pub data Line { a: Coefficient, b: Coefficient, c: Offset }
@@ -48,6 +49,7 @@ pub fn segment(from: Point, to: Point) -> Shape { :triangle(Triangle { a: from, 
 // The point (x / scale, y / scale). Its numbers have no limit, so it can be any rational point.
 pub spec data Spot { x: Int, y: Int, scale: Int }
 pub spec data Weights { a: Int, b: Int, c: Int }
+pub spec data FourWeights { a: Int, b: Int, c: Int, d: Int }
 
 pub spec fn Point.spot(self) -> Spot { Spot { x: @x, y: @y, scale: 1 } }
 
@@ -76,10 +78,26 @@ pub spec fn Triangle.covers(self, spot: Spot) -> Bool {
   spot.scale > 0 and any weights: Weights { @blends_to(weights, spot) }
 }
 
+pub spec fn Quadrilateral.blends_to(self, weights: FourWeights, spot: Spot) -> Bool {
+  weights.a >= 0
+    and weights.b >= 0
+    and weights.c >= 0
+    and weights.d >= 0
+    and spot.scale == weights.a + weights.b + weights.c + weights.d
+    and spot.x == weights.a * @a.x + weights.b * @b.x + weights.c * @c.x + weights.d * @d.x
+    and spot.y == weights.a * @a.y + weights.b * @b.y + weights.c * @c.y + weights.d * @d.y
+}
+
+// These are all the weighted averages of its corners too, so any dent in it counts as filled.
+pub spec fn Quadrilateral.covers(self, spot: Spot) -> Bool {
+  spot.scale > 0 and any weights: FourWeights { @blends_to(weights, spot) }
+}
+
 pub spec fn Shape.covers(self, spot: Spot) -> Bool {
   match self {
     :ellipse(ellipse) => ellipse.covers(spot)
     :triangle(triangle) => triangle.covers(spot)
+    :quadrilateral(quadrilateral) => quadrilateral.covers(spot)
   }
 }
 
@@ -115,6 +133,14 @@ pub fn Point.distance_squared(self, other: Point) -> Int {
 // Twice the triangle's area, which is positive if its corners run clockwise.
 pub fn turn(a: Point, b: Point, c: Point) -> Int {
   (b.x - a.x) * (c.y - a.y) - (b.y - a.y) * (c.x - a.x)
+}
+
+// Every corner turns the same way, so it has no dent or twist, and no three corners are in line.
+pub fn Quadrilateral.is_convex(self) -> Bool {
+  (at_a, at_b, at_c, at_d) =
+    (turn(@d, @a, @b), turn(@a, @b, @c), turn(@b, @c, @d), turn(@c, @d, @a))
+  (at_a > 0 and at_b > 0 and at_c > 0 and at_d > 0)
+    or (at_a < 0 and at_b < 0 and at_c < 0 and at_d < 0)
 }
 
 // Whether some of the segment is within `distance` of this point.
@@ -158,6 +184,10 @@ pub fn Shape.anchor(self) -> Point {
       prove triangle.blends_to(Weights { a: 1, b: 0, c: 0 }, triangle.a.spot())
       triangle.a
     }
+    :quadrilateral(quadrilateral) => {
+      prove quadrilateral.blends_to(FourWeights { a: 1, b: 0, c: 0, d: 0 }, quadrilateral.a.spot())
+      quadrilateral.a
+    }
   }
 }
 
@@ -179,6 +209,8 @@ pub fn Shape.is_before(self, line: Line) -> Bool {
     }
     :triangle(Triangle { a, b, c }) =>
       line.excess(a) < 0 and line.excess(b) < 0 and line.excess(c) < 0
+    :quadrilateral(Quadrilateral { a, b, c, d }) =>
+      line.excess(a) < 0 and line.excess(b) < 0 and line.excess(c) < 0 and line.excess(d) < 0
   }
 }
 
@@ -221,6 +253,7 @@ pub fn Shape.bounds(self) -> Bounds {
       bottom: center.y + ry,
     }
     :triangle(Triangle { a, b, c }) => Bounds.around([a, b, c])
+    :quadrilateral(Quadrilateral { a, b, c, d }) => Bounds.around([a, b, c, d])
   }
 }
 

@@ -1,3 +1,5 @@
+import arrays
+
 type Small = Int where -8 <= it <= 8
 type SmallRadius = Int where 1 <= it <= 6
 
@@ -39,4 +41,14 @@ test "an ellipse contains the ends of its axes, and nothing past them" (
   expect ellipse.contains(Point(x + rx, y)) and ellipse.contains(Point(x, y - ry))
   expect not ellipse.contains(Point(x + rx, y + 1))
   expect not ellipse.contains(Point(x, y - ry - 1))
+}
+
+fn straddles(from: Point, to: Point, left: Point, right: Point) -> Bool {
+  turn(from, to, left).sign() * turn(from, to, right).sign() < 0
+}
+
+test "a quadrilateral is convex just when its diagonals cross" (corners: [(Small, Small); 4]) {
+  [a, b, c, d] = arrays.map(corners, ((x, y)) => Point(x, y))
+  expect Quadrilateral { a, b, c, d }.is_convex()
+    == (straddles(a, c, b, d) and straddles(b, d, a, c))
 }

@@ -8,6 +8,7 @@ pub proof fn all_before(shape: Shape, line: Line) {
     match shape {
       :ellipse(ellipse) => ellipse_before(ellipse, line, spot)
       :triangle(triangle) => triangle_before(triangle, line, spot)
+      :quadrilateral(quadrilateral) => quadrilateral_before(quadrilateral, line, spot)
     }
   }
 }
@@ -25,6 +26,24 @@ proof fn triangle_before(triangle: Triangle, line: Line, spot: Spot) {
     mul_monotonic(line.a * triangle.a.x + line.b * triangle.a.y, line.c - 1, weights.a)
     mul_monotonic(line.a * triangle.b.x + line.b * triangle.b.y, line.c - 1, weights.b)
     mul_monotonic(line.a * triangle.c.x + line.b * triangle.c.y, line.c - 1, weights.c)
+  }
+}
+
+proof fn quadrilateral_before(corners: Quadrilateral, line: Line, spot: Spot) {
+  require corners.covers(spot)
+  require corners.a.spot().is_before(line),
+    corners.b.spot().is_before(line),
+    corners.c.spot().is_before(line),
+    corners.d.spot().is_before(line)
+  claim spot.is_before(line)
+
+  prove every weights: FourWeights {
+    if corners.blends_to(weights, spot) { spot.is_before(line) }
+  } by {
+    mul_monotonic(line.a * corners.a.x + line.b * corners.a.y, line.c - 1, weights.a)
+    mul_monotonic(line.a * corners.b.x + line.b * corners.b.y, line.c - 1, weights.b)
+    mul_monotonic(line.a * corners.c.x + line.b * corners.c.y, line.c - 1, weights.c)
+    mul_monotonic(line.a * corners.d.x + line.b * corners.d.y, line.c - 1, weights.d)
   }
 }
 
