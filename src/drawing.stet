@@ -19,7 +19,9 @@ pub fn svg(page: Page, layout: [Balloon]) -> Html {
   for face in page.faces { guides.push(polygon(face.corners, "#f5a555", "#b5762f")) }
   for index, speech in page.speeches {
     guides.push("<circle cx='{speech.speaker.x}' cy='{speech.speaker.y}' r='3' fill='#c0392b'/>\n")
-    balloons.push(figure(index + 1, speech, layout[index]))
+    if speech.joined { continue }
+    end = page.chain_of(index).end
+    balloons.push(figure(index + 1, page.speeches[index..end], layout[index..end]))
   }
 
   """
@@ -46,23 +48,39 @@ fn polygon(corners: [Point], fill: Str, stroke: Str) -> Html {
   "<polygon points='{corners.map(pair).join(" ")}' fill='{fill}' fill-opacity='0.4' stroke='{stroke}'/>\n"
 }
 
-// All of a speech's ink is clipped to the two shapes that were checked, since a face may be a hair
+// All of a chain's ink is clipped to the shapes that were checked, since a face may be a hair
 // outside them. So the outline lies inside their edge.
-fn figure(number: Int, speech: Speech, balloon: Balloon) -> Html {
-  Ellipse { center, rx, ry } = balloon.ellipse
-  tail = "{pair(balloon.tail.base[0])} {pair(balloon.tail.tip)} {pair(balloon.tail.base[1])}"
-  rim: Html = "<ellipse cx='{center.x}' cy='{center.y}' rx='{rx}' ry='{ry}'/>"
+fn figure(number: Int, speeches: [Speech], chain: [Balloon]) -> Html {
+  var rims = List<Html>(), clips = List<Html>(), tails = List<Html>()
+  var insides = List<Html>(), words = List<Html>()
+  for index, balloon in chain {
+    Ellipse { center, rx, ry } = balloon.ellipse
+    rims.push("<ellipse cx='{center.x}' cy='{center.y}' rx='{rx}' ry='{ry}'/>")
+    insides.push(
+      "<ellipse cx='{center.x}' cy='{center.y}' rx='{rx - 1}' ry='{ry - 1}' fill='white'/>\n"
+    )
+    words.append(lettering(speeches[index], center))
 
-  // The tail is painted on to the center, which opens the rim, and the inner ellipse hides the
-  // rest.
+    // The tail is painted on to the center, which opens the rim, and the inner ellipse hides the
+    // rest.
+    if balloon.tail is some(tail) {
+      corners = "{pair(tail.base[0])} {pair(tail.tip)} {pair(tail.base[1])}"
+      clips.push("<polygon points='{corners}'/>")
+      tails.push(outlined("{corners} {pair(center)}"))
+    }
+  }
+
+  title = speeches.map(speech => printable(speech.id)).join(", ")
   """
-    <clipPath id='balloon-{number}'>{rim}<polygon points='{tail}'/></clipPath>
-    <g clip-path='url(#balloon-{number})'><title>{printable(speech.id)}</title>{rim}
-    <polygon points='{tail} {pair(center)}' fill='white' stroke='black' stroke-width='2' stroke-linejoin='round'/>
-    <ellipse cx='{center.x}' cy='{center.y}' rx='{rx - 1}' ry='{ry - 1}' fill='white'/>
-    {lettering(speech, center)}</g>
+    <clipPath id='balloon-{number}'>{rims}{clips}</clipPath>
+    <g clip-path='url(#balloon-{number})'><title>{title}</title>{rims}
+    {tails}{insides}{words}</g>
 
     """
+}
+
+fn outlined(corners: Str) -> Html {
+  "<polygon points='{corners}' fill='white' stroke='black' stroke-width='2' stroke-linejoin='round'/>\n"
 }
 
 // A stand-in for the letterer's own type, sized by a guess at the width of a letter. A wide

@@ -13,7 +13,7 @@ test "a speech's outline and words are all inside a clip of its checked shapes" 
     evidence: Evidence { ellipse: [], tail: [] },
   }
 
-  expect figure(7, sample(), balloon).text().lines() == [
+  expect figure(7, [sample()], [balloon]).text().lines() == [
     "<clipPath id='balloon-7'><ellipse cx='100' cy='60' rx='71' ry='36'/>"
       + "<polygon points='92,90 100,144 108,90'/></clipPath>",
     "<g clip-path='url(#balloon-7)'><title>a</title><ellipse cx='100' cy='60' rx='71' ry='36'/>",

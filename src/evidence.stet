@@ -12,12 +12,12 @@ pub fn attach(page: Page, edit layout: [Balloon]) {
     var obstacles = speech.panel.outline.edges()
     for face in page.faces { obstacles.append(face.edges()) }
     for earlier in layout[..index] {
-      for part in Part.all { obstacles.push(earlier.shape(part)) }
+      obstacles.append(Part.all.filter_map(part => earlier.shape(part)))
     }
 
     layout[index].evidence = Evidence {
-      ellipse: fence(layout[index].shape(:ellipse), obstacles),
-      tail: fence(layout[index].shape(:tail), obstacles),
+      ellipse: fence(:ellipse(layout[index].ellipse), obstacles),
+      tail: layout[index].shape(:tail).map(tail => fence(tail, obstacles)),
     }
   }
 }

@@ -65,6 +65,30 @@ pub fn can_join(by_turn: [Speech], index: Int) -> Bool {
     and by_turn[index - 1].speaker == by_turn[index].speaker
 }
 
+// Every speech after the earlier of the two, as far as the later, is joined.
+pub spec fn Page.are_chained(self, i: Int, j: Int) -> Bool {
+  0 <= i < @speeches.size
+    and 0 <= j < @speeches.size
+    and every k in min(i, j) + 1..max(i, j) + 1 { @speeches[k].joined }
+}
+
+// The speeches at `start..end` in the page's list.
+pub data Run { start: Size, end: Size }
+
+// All that's joined to the speech at `index`, directly or not. A lone speech is a chain of one.
+pub fn Page.chain_of(self, index: Size) -> Run {
+  require index < @speeches.size
+  claim result.start <= index < result.end <= @speeches.size
+  claim every other in 0..@speeches.size {
+    @are_chained(index, other) == (result.start <= other < result.end)
+  }
+
+  var start = index, end = index + 1
+  while @speeches[start].joined { start -= 1 }
+  while end < @speeches.size and @speeches[end].joined { end += 1 }
+  Run { start, end }
+}
+
 // How messages refer to the speech.
 pub fn Speech.name(self) -> Text { json.quote(@id) }
 

@@ -6,11 +6,15 @@
 import ./geometry { Point, Spot, Triangle }
 import ./outline { Outline }
 import ./page { Page }
-import ./rules { Balloon, is_valid }
+import ./rules { Balloon, Tail, is_valid }
 
 spec fn inks(balloon: Balloon, spot: Spot) -> Bool {
-  tail = Triangle { a: balloon.tail.tip, b: balloon.tail.base[0], c: balloon.tail.base[1] }
-  balloon.ellipse.covers(spot) or tail.covers(spot)
+  balloon.ellipse.covers(spot) or tail_inks(balloon, spot)
+}
+
+spec fn tail_inks(balloon: Balloon, spot: Spot) -> Bool {
+  balloon.tail is some(tail)
+    and Triangle { a: tail.tip, b: tail.base[0], c: tail.base[1] }.covers(spot)
 }
 
 spec fn is_between(spot: Spot, from: Point, to: Point) -> Bool {
@@ -70,12 +74,11 @@ spec fn is_in_line(spot: Spot, from: Point, to: Point) -> Bool {
 }
 
 // The line from the center to the speaker runs the length of the tail, from its base to its tip.
-pub proof fn tails_point_at_speakers(page: Page, layout: [Balloon], i: Size) {
-  require is_valid(page, layout), i < layout.size
+pub proof fn tails_point_at_speakers(page: Page, layout: [Balloon], i: Size, tail: Tail) {
+  require is_valid(page, layout), i < layout.size, layout[i].tail == tail
 
   spec center = layout[i].ellipse.center
   spec speaker = page.speeches[i].speaker
-  spec tail = layout[i].tail
 
   claim any spot: Spot {
     is_between(spot, tail.base[0], tail.base[1]) and is_in_line(spot, center, speaker)

@@ -6,13 +6,14 @@ import ./page { Direction, Page, Speech }
 
 pub data Tail { base: [Point; 2], tip: Point }
 
-// For each of a balloon's two shapes, lines that part it from every edge of its panel and of the
+// For each shape that a balloon has, lines that part it from every edge of its panel and of the
 // faces, and from the shapes of every earlier speech.
-pub data Evidence { ellipse: List<Line>, tail: List<Line> }
+pub data Evidence { ellipse: List<Line>, tail: List<Line>? = none }
 
-pub data Balloon { id: Text, ellipse: Ellipse, tail: Tail, evidence: Evidence }
+pub data Balloon { id: Text, ellipse: Ellipse, tail: Tail? = none, evidence: Evidence }
 
-Balloon is Json
+Evidence is Json { null_is_none = false }
+Balloon is Json { null_is_none = false }
 
 pub table Part | noun: Str {
   ellipse      | "balloon"
@@ -21,14 +22,14 @@ pub table Part | noun: Str {
 
 pub fn Tail.shape(self) -> Shape { :triangle(Triangle { a: @tip, b: @base[0], c: @base[1] }) }
 
-pub fn Balloon.shape(self, part: Part) -> Shape {
+pub fn Balloon.shape(self, part: Part) -> Shape? {
   match part {
     :ellipse => :ellipse(@ellipse)
-    :tail => @tail.shape()
+    :tail => @tail?.shape()
   }
 }
 
-pub fn Balloon.lines(self, part: Part) -> [Line] {
+pub fn Balloon.lines(self, part: Part) -> [Line]? {
   match part {
     :ellipse => @evidence.ellipse
     :tail => @evidence.tail
@@ -91,15 +92,24 @@ pub spec fn is_well_placed(page: Page, speech: Speech, balloon: Balloon) -> Bool
     and balloon.ellipse.rx == speech.rx
     and balloon.ellipse.ry == speech.ry
     and speech.fits_in(balloon.ellipse)
-    and is_attached(page, balloon.ellipse, balloon.tail)
-    and is_aimed(page, speech, balloon.ellipse.center, balloon.tail)
     and is_in_the_clear(page, speech, :ellipse(balloon.ellipse))
-    and is_in_the_clear(page, speech, balloon.tail.shape())
+    and if balloon.tail is some(tail) {
+      is_attached(page, balloon.ellipse, tail)
+        and is_aimed(page, speech, balloon.ellipse.center, tail)
+        and is_in_the_clear(page, speech, tail.shape())
+    }
 }
 
 pub spec fn is_in_the_clear(page: Page, speech: Speech, shape: Shape) -> Bool {
   speech.panel.outline.has_on_side(:inside, shape)
     and every face in page.faces { face.has_on_side(:outside, shape) }
+}
+
+// A part that a balloon doesn't have touches nothing.
+pub spec fn Balloon.avoids(self, part: Part, other: Balloon, other_part: Part) -> Bool {
+  if @shape(part) is some(shape) and other.shape(other_part) is some(other_shape) {
+    are_apart(shape, other_shape)
+  }
 }
 
 pub spec fn are_compatible(
@@ -109,18 +119,29 @@ pub spec fn are_compatible(
   second: Speech,
   later: Balloon,
 ) -> Bool {
-  are_apart(:ellipse(later.ellipse), :ellipse(earlier.ellipse))
-    and are_apart(:ellipse(later.ellipse), earlier.tail.shape())
-    and are_apart(later.tail.shape(), :ellipse(earlier.ellipse))
-    and are_apart(later.tail.shape(), earlier.tail.shape())
+  (every part: Part {
+    every other: Part { later.avoids(part, earlier, other) }
+  })
     and (first.panel.number != second.panel.number
       or reads_before(page.direction, earlier.ellipse, later.ellipse))
+}
+
+// Exactly one balloon in the chain of the speech at `index` has a tail.
+pub spec fn has_one_tail(page: Page, layout: [Balloon], index: Int) -> Bool {
+  any bearer in 0..layout.size { has_the_tail(page, layout, index, bearer) }
+}
+
+pub spec fn has_the_tail(page: Page, layout: [Balloon], index: Int, bearer: Int) -> Bool {
+  page.are_chained(index, bearer) and every other in 0..layout.size {
+    if page.are_chained(index, other) { (layout[other].tail is not none) == (other == bearer) }
+  }
 }
 
 // A layout has one balloon for each speech, in speaking order.
 pub spec fn is_valid(page: Page, layout: [Balloon]) -> Bool {
   layout.size == page.speeches.size
     and (every i in 0..layout.size { is_well_placed(page, page.speeches[i], layout[i]) })
+    and (every i in 0..layout.size { page.speeches[i].joined or has_one_tail(page, layout, i) })
     and every j in 0..layout.size {
       every i in 0..j {
         are_compatible(page, page.speeches[i], layout[i], page.speeches[j], layout[j])

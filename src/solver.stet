@@ -73,7 +73,7 @@ fn with_evidence(page: Page, placements: [Placement]) -> List<Balloon> {
       id: page.speeches[index].id,
       ellipse,
       tail: tail else dot,
-      evidence: Evidence { ellipse: [], tail: [] },
+      evidence: Evidence { ellipse: [] },
     })
   }
 

@@ -25,12 +25,12 @@ test "with room to spare, a balloon is above its speaker on a short tail" {
   )
   balloon = solved(page)[0]
   expect balloon.ellipse.center.y < 0
-  expect balloon.tail.tip.distance_squared(balloon.tail.base[0]) < 40 * 40
+  expect balloon.tail is some(tail) and tail.tip.distance_squared(tail.base[0]) < 40 * 40
 }
 
 // From the middle of the base to the tip. The search aims for twice `tail_width`, which is 32.
 fn tail_length(balloon: Balloon) -> F64 {
-  Tail { base, tip } = balloon.tail
+  Tail { base, tip } = balloon.tail else panic("this balloon has a tail")
   F64(base[0].x + base[1].x - 2 * tip.x).hypot(F64(base[0].y + base[1].y - 2 * tip.y)) / 2.0
 }
 
@@ -65,7 +65,7 @@ test "with room to spare, the balloons of one speaker keep the style's spacing" 
   layout = solved(conversation([1, 1, 1, 1], "left_to_right"))
   for later, balloon in layout {
     for earlier in layout[..later] {
-      expect gaps.between(earlier.shape(:ellipse), balloon.shape(:ellipse), 8.0).width >= 7.5
+      expect gaps.between(:ellipse(earlier.ellipse), :ellipse(balloon.ellipse), 8.0).width >= 7.5
     }
   }
 }

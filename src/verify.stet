@@ -1,5 +1,5 @@
 // Checks a layout against its evidence, in whole numbers. It trusts nothing that the search did.
-import ./geometry { Ellipse, Point, are_apart }
+import ./geometry { Ellipse, Point }
 import ./page { Page, Speech, text_fits }
 import ./rules { Balloon, Part, Tail }
 
@@ -9,6 +9,9 @@ pub type Flaw =
   | wrong_size
   | tail_malformed
   | tail_misaimed
+  | no_tail
+  | second_tail(earlier: Size)
+  | stray_evidence(Part)
   | leaves_panel(Part)
   | covers_face(Part, face: Size)
   | touches(Part, earlier: Size, Part)
@@ -28,6 +31,10 @@ pub fn faults(page: Page, layout: [Balloon]) -> List<Fault> {
       found.push(:flawed(later, flaw))
     }
 
+    if not page.speeches[later].joined and tail_count_fault(page, layout, later) is some(fault) {
+      found.push(fault)
+    }
+
     found.append(clashes(page, layout, later))
   }
 
@@ -42,16 +49,22 @@ fn own_flaw(page: Page, speech: Speech, balloon: Balloon) -> Flaw? {
   proof text_fits(speech, balloon.ellipse)
   if trespass(page, speech, balloon, :ellipse) is some(flaw) { return flaw }
   if trespass(page, speech, balloon, :tail) is some(flaw) { return flaw }
-  if not is_attached(page, balloon.ellipse, balloon.tail) { return :tail_malformed }
-  if not is_aimed(page, speech, balloon.ellipse.center, balloon.tail) { return :tail_misaimed }
+  tail = try balloon.tail
+  if not is_attached(page, balloon.ellipse, tail) { return :tail_malformed }
+  if not is_aimed(page, speech, balloon.ellipse.center, tail) { return :tail_misaimed }
   none
 }
 
 fn trespass(page: Page, speech: Speech, balloon: Balloon, part: Part) -> Flaw? {
-  claim if result is none { rules.is_in_the_clear(page, speech, balloon.shape(part)) }
+  claim if result is none and balloon.shape(part) is some(drawn) {
+    rules.is_in_the_clear(page, speech, drawn)
+  }
 
-  shape = balloon.shape(part)
-  lines = balloon.lines(part)
+  shape = balloon.shape(part) else {
+    return if balloon.lines(part) is none { none } else { :stray_evidence(part) }
+  }
+
+  lines = balloon.lines(part) else return :leaves_panel(part)
   if not speech.panel.outline.confirms_side(:inside, shape, lines) { return :leaves_panel(part) }
   covered = try page.faces.find_where(face => not face.confirms_side(:outside, shape, lines))
   :covers_face(part, covered)
@@ -81,6 +94,21 @@ pub fn is_aimed(page: Page, speech: Speech, center: Point, tail: Tail) -> Bool {
       or page.faces.any(
         face => face.side_includes(:inside, speech.speaker) and face.passes_within(gap, tip)
       ))
+}
+
+fn tail_count_fault(page: Page, layout: [Balloon], first: Size) -> Fault? {
+  require first < layout.size, layout.size == page.speeches.size
+  claim if result is none { rules.has_one_tail(page, layout, first) }
+
+  chain = page.chain_of(first)
+  var bearer: Size? = none
+  for index in chain.start..chain.end {
+    if layout[index].tail is none { continue }
+    if bearer is some(earlier) { return :flawed(index, :second_tail(earlier)) }
+    bearer = index
+  }
+
+  if bearer is none { :flawed(first, :no_tail) } else { none }
 }
 
 // The faults between one balloon and those before it.
@@ -114,13 +142,11 @@ fn clash(page: Page, layout: [Balloon], earlier: Size, later: Size) -> Flaw? {
 
   first = layout[earlier]
   second = layout[later]
-  if not is_parted(second, :ellipse, first, :ellipse) {
-    return :touches(:ellipse, earlier, :ellipse)
+  for part in Part.all {
+    for other in Part.all {
+      if not is_parted(second, part, first, other) { return :touches(part, earlier, other) }
+    }
   }
-
-  if not is_parted(second, :ellipse, first, :tail) { return :touches(:ellipse, earlier, :tail) }
-  if not is_parted(second, :tail, first, :ellipse) { return :touches(:tail, earlier, :ellipse) }
-  if not is_parted(second, :tail, first, :tail) { return :touches(:tail, earlier, :tail) }
 
   share_panel = page.speeches[earlier].panel.number == page.speeches[later].panel.number
   if share_panel and not rules.reads_before(page.direction, first.ellipse, second.ellipse) {
@@ -131,9 +157,11 @@ fn clash(page: Page, layout: [Balloon], earlier: Size, later: Size) -> Flaw? {
 }
 
 fn is_parted(balloon: Balloon, part: Part, other: Balloon, other_part: Part) -> Bool {
-  claim if result { are_apart(balloon.shape(part), other.shape(other_part)) }
+  claim if result { balloon.avoids(part, other, other_part) }
 
-  balloon.lines(part).any(line => line.separates(balloon.shape(part), other.shape(other_part)))
+  shape = balloon.shape(part) else return true
+  obstacle = other.shape(other_part) else return true
+  balloon.lines(part) is some(lines) and lines.any(line => line.separates(shape, obstacle))
 }
 
 // Weak evidence looks the same as bad geometry, so these say "may".
@@ -145,6 +173,10 @@ pub fn Fault.describe(self, page: Page) -> Text {
     :wrong_size => "the ellipse of {name} isn't the one that fits its text"
     :tail_malformed => "the tail of {name} isn't a narrow triangle that leads out of its balloon"
     :tail_misaimed => "the tail of {name} doesn't lead to its speaker"
+    :no_tail => "neither {name} nor any balloon that's joined to it has a tail"
+    :second_tail(earlier) =>
+      "{page.speeches[earlier].name()} and {name} both have a tail, though they're in one chain"
+    :stray_evidence(part) => "{name} has evidence for a {part.noun}, but no {part.noun}"
     :leaves_panel(part) => "the {part.noun} of {name} may leave its panel"
     :covers_face(part, face) => "the {part.noun} of {name} may cover face {face + 1}"
     :touches(part, earlier, other) =>
@@ -156,7 +188,10 @@ pub fn Fault.describe(self, page: Page) -> Text {
 pub fn Fault.speeches(self) -> List<Size> {
   match self {
     :wrong_count => []
-    :flawed(later, :touches(_, earlier, _) | :out_of_order(earlier)) => [earlier, later]
+    :flawed(later, :touches(_, earlier, _) | :out_of_order(earlier) | :second_tail(earlier)) => [
+      earlier,
+      later,
+    ]
     :flawed(index, _) => [index]
   }
 }

@@ -36,6 +36,15 @@ fn faults_after(change: fn(edit Balloon)) -> List<Fault> {
   faults(duet(), layout)
 }
 
+fn Balloon.change_tail(edit self, change: fn(edit Tail)) {
+  edit tail = @tail else panic("this balloon has a tail")
+  change(edit tail)
+}
+
+fn faults_with_tail(change: fn(edit Tail)) -> List<Fault> {
+  faults_after(balloon => balloon.change_tail(change))
+}
+
 test "a layout that was worked out by hand passes" { expect faults(duet(), by_hand()) == [] }
 
 test "every speech needs its own balloon, at its full size" {
@@ -46,20 +55,20 @@ test "every speech needs its own balloon, at its full size" {
 
 test "a tail has to be narrow, attached, on target and long enough" {
   corner = each(Point(291, 90), Point(300, 97), Point(308, 90))
-  expect faults_after(balloon => balloon.tail.base[0] = corner) == [:flawed(1, :tail_malformed)]
+  expect faults_with_tail(tail => tail.base[0] = corner) == [:flawed(1, :tail_malformed)]
   tip = each(Point(302, 144), Point(300, 137))
-  expect faults_after(balloon => balloon.tail.tip = tip) == [:flawed(1, :tail_misaimed)]
-  expect faults_after(balloon => balloon.tail.tip = Point(301, 138)) == []
+  expect faults_with_tail(tail => tail.tip = tip) == [:flawed(1, :tail_misaimed)]
+  expect faults_with_tail(tail => tail.tip = Point(301, 138)) == []
 }
 
 test "a tail whose tip is on target, but that points somewhere else, is misaimed" {
   x = each(235, 365)
-  expect faults_after(balloon => balloon.tail.base = [Point(x, 54), Point(x, 66)])
+  expect faults_with_tail(tail => tail.base = [Point(x, 54), Point(x, 66)])
     == [:flawed(1, :tail_misaimed)]
 }
 
 test "a graze of a face or a border is a fault, and so is a face that's wholly hidden" {
-  expect faults_after(balloon => balloon.tail.tip = Point(300, 150))
+  expect faults_with_tail(tail => tail.tip = Point(300, 150))
     == [:flawed(1, :covers_face(:tail, 1))]
   face = each("[[171,60],[190,50],[190,70]]", "[[99,59],[101,59],[100,61]]")
   expect faults(duet([face]), by_hand()) == [:flawed(0, :covers_face(:ellipse, 2))]
@@ -67,15 +76,25 @@ test "a graze of a face or a border is a fault, and so is a face that's wholly h
 }
 
 test "good geometry doesn't pass without evidence" {
-  expect faults_after(balloon => balloon.evidence.tail.clear())
+  expect faults_after(balloon => balloon.evidence.tail = [])
     == [:flawed(1, :leaves_panel(:tail)), :flawed(1, :touches(:tail, 0, :ellipse))]
+}
+
+test "a lone balloon needs a tail, and evidence alone isn't one" {
+  expect faults_after(balloon => {
+    balloon.tail = none
+    balloon.evidence.tail = none
+  }) == [:flawed(1, :no_tail)]
+
+  expect faults_after(balloon => balloon.tail = none)
+    == [:flawed(1, :stray_evidence(:tail)), :flawed(1, :no_tail)]
 }
 
 test "crossed tails are a fault" {
   var layout = by_hand()
-  layout[0].tail.tip = Point(260, 140)
-  layout[1].tail.tip = Point(180, 140)
-  layout[1].evidence.tail.push(Line { a: -1, b: 0, c: -175 })
+  layout[0].change_tail(tail => tail.tip = Point(260, 140))
+  layout[1].change_tail(tail => tail.tip = Point(180, 140))
+  layout[1].evidence.tail = layout[1].evidence.ellipse + [Line { a: -1, b: 0, c: -175 }]
   layout[1].evidence.ellipse.push(Line { a: -1, b: 1, c: -150 })
   expect faults(duet(), layout).has(:flawed(1, :touches(:tail, 0, :tail)))
 }
@@ -95,7 +114,7 @@ test "a later balloon starts no higher, and goes back only on a new row" {
 
 test "a tail that runs through the next balloon is a fault" {
   var layout = by_hand()
-  layout[0].tail.tip = Point(300, 60)
+  layout[0].change_tail(tail => tail.tip = Point(300, 60))
   expect faults(duet(), layout).has(:flawed(1, :touches(:ellipse, 0, :tail)))
 }
 
@@ -104,6 +123,9 @@ test "a fault's message names the balloons that are at fault" {
     (:missing, [1], `balloon 2 should be that of "b"`),
     (:wrong_size, [1], `the ellipse of "b" isn't the one that fits its text`),
     (:tail_misaimed, [1], `the tail of "b" doesn't lead to its speaker`),
+    (:no_tail, [1], `neither "b" nor any balloon that's joined to it has a tail`),
+    (:second_tail(0), [0, 1], `"a" and "b" both have a tail, though they're in one chain`),
+    (:stray_evidence(:tail), [1], `"b" has evidence for a tail, but no tail`),
     (:leaves_panel(:ellipse), [1], `the balloon of "b" may leave its panel`),
     (:covers_face(:tail, 1), [1], `the tail of "b" may cover face 2`),
     (:touches(:tail, 0, :ellipse), [0, 1], `the tail of "b" may touch the balloon of "a"`),
