@@ -15,10 +15,13 @@ pub fn attach(page: Page, edit layout: [Balloon]) {
       obstacles.append(Part.all.filter_map(part => earlier.shape(part)))
     }
 
-    layout[index].evidence = Evidence {
-      ellipse: fence(:ellipse(layout[index].ellipse), obstacles),
-      tail: layout[index].shape(:tail).map(tail => fence(tail, obstacles)),
-    }
+    ellipse = fence(:ellipse(layout[index].ellipse), obstacles)
+    tail = layout[index].shape(:tail).map(shape => fence(shape, obstacles))
+    if layout[index].shape(:tail) is some(own_tail) { obstacles.push(own_tail) }
+
+    // No line parts a link from the ellipse that it comes from, and none is needed.
+    link = layout[index].shape(:link).map(shape => fence(shape, obstacles))
+    layout[index].evidence = Evidence { ellipse, tail, link }
   }
 }
 

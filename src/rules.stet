@@ -1,16 +1,26 @@
 // What a layout is, and what makes one valid. The module verify decides this from evidence.
 import json { Json }
-import ./geometry { Ellipse, Line, Point, Shape, Triangle, are_apart }
+import ./geometry { Ellipse, Line, Point, Quadrilateral, Shape, Triangle, are_apart }
 import ./outline { Outline, Side }
 import ./page { Direction, Page, Speech }
 
 pub data Tail { base: [Point; 2], tip: Point }
 
-// For each shape that a balloon has, lines that part it from every edge of its panel and of the
-// faces, and from the shapes of every earlier speech.
-pub data Evidence { ellipse: List<Line>, tail: List<Line>? = none }
+// A band from the previous balloon's ellipse to this one's.
+pub data Link { from: [Point; 2], to: [Point; 2] }
 
-pub data Balloon { id: Text, ellipse: Ellipse, tail: Tail? = none, evidence: Evidence }
+// For each shape that a balloon has, lines that part it from every edge of its panel and of the
+// faces, and from the shapes of every earlier speech. A link is also parted from its own balloon's
+// tail, but not from the ellipse that it comes from.
+pub data Evidence { ellipse: List<Line>, tail: List<Line>? = none, link: List<Line>? = none }
+
+pub data Balloon {
+  id: Text,
+  ellipse: Ellipse,
+  tail: Tail? = none,
+  link: Link? = none,
+  evidence: Evidence,
+}
 
 Evidence is Json { null_is_none = false }
 Balloon is Json { null_is_none = false }
@@ -18,14 +28,22 @@ Balloon is Json { null_is_none = false }
 pub table Part | noun: Str {
   ellipse      | "balloon"
   tail         | "tail"
+  link         | "link"
 }
 
 pub fn Tail.shape(self) -> Shape { :triangle(Triangle { a: @tip, b: @base[0], c: @base[1] }) }
+
+pub fn Link.corners(self) -> Quadrilateral {
+  Quadrilateral { a: @from[0], b: @from[1], c: @to[1], d: @to[0] }
+}
+
+pub fn Link.shape(self) -> Shape { :quadrilateral(@corners()) }
 
 pub fn Balloon.shape(self, part: Part) -> Shape? {
   match part {
     :ellipse => :ellipse(@ellipse)
     :tail => @tail?.shape()
+    :link => @link?.shape()
   }
 }
 
@@ -33,6 +51,7 @@ pub fn Balloon.lines(self, part: Part) -> [Line]? {
   match part {
     :ellipse => @evidence.ellipse
     :tail => @evidence.tail
+    :link => @evidence.link
   }
 }
 
@@ -61,6 +80,17 @@ pub spec fn is_attached(page: Page, ellipse: Ellipse, tail: Tail) -> Bool {
     and not ellipse.covers(tail.tip.spot())
     and tail.base[0].is_within(page.style.tail_width, tail.base[1].spot())
     and geometry.turn(tail.tip, tail.base[0], tail.base[1]) != 0
+}
+
+// The link is convex, and has a narrow end in each ellipse.
+pub spec fn is_linked(page: Page, previous: Ellipse, own: Ellipse, link: Link) -> Bool {
+  previous.covers(link.from[0].spot())
+    and previous.covers(link.from[1].spot())
+    and own.covers(link.to[0].spot())
+    and own.covers(link.to[1].spot())
+    and link.from[0].is_within(page.style.tail_width, link.from[1].spot())
+    and link.to[0].is_within(page.style.tail_width, link.to[1].spot())
+    and link.corners().is_convex()
 }
 
 // A tip is rounded to whole units, so it may be this far off the line to the speaker.
@@ -100,6 +130,20 @@ pub spec fn is_well_placed(page: Page, speech: Speech, balloon: Balloon) -> Bool
     }
 }
 
+// A joined speech's balloon has a link from the one before it, and any other has none.
+pub spec fn is_well_linked(page: Page, layout: [Balloon], index: Int) -> Bool {
+  0 <= index < layout.size == page.speeches.size
+    and if layout[index].link is some(link) {
+      page.speeches[index].joined
+        and index > 0
+        and is_linked(page, layout[index - 1].ellipse, layout[index].ellipse, link)
+        and is_in_the_clear(page, page.speeches[index], link.shape())
+        and layout[index].avoids(:link, layout[index], :tail)
+    } else {
+      not page.speeches[index].joined
+    }
+}
+
 pub spec fn is_in_the_clear(page: Page, speech: Speech, shape: Shape) -> Bool {
   speech.panel.outline.has_on_side(:inside, shape)
     and every face in page.faces { face.has_on_side(:outside, shape) }
@@ -112,15 +156,19 @@ pub spec fn Balloon.avoids(self, part: Part, other: Balloon, other_part: Part) -
   }
 }
 
+// Of two speeches' shapes, only a link and the ellipse just before it may meet.
 pub spec fn are_compatible(
   page: Page,
   first: Speech,
   earlier: Balloon,
   second: Speech,
   later: Balloon,
+  are_adjacent: Bool,
 ) -> Bool {
   (every part: Part {
-    every other: Part { later.avoids(part, earlier, other) }
+    every other: Part {
+      later.avoids(part, earlier, other) or (are_adjacent and part == :link and other == :ellipse)
+    }
   })
     and (first.panel.number != second.panel.number
       or reads_before(page.direction, earlier.ellipse, later.ellipse))
@@ -141,10 +189,11 @@ pub spec fn has_the_tail(page: Page, layout: [Balloon], index: Int, bearer: Int)
 pub spec fn is_valid(page: Page, layout: [Balloon]) -> Bool {
   layout.size == page.speeches.size
     and (every i in 0..layout.size { is_well_placed(page, page.speeches[i], layout[i]) })
+    and (every i in 0..layout.size { is_well_linked(page, layout, i) })
     and (every i in 0..layout.size { page.speeches[i].joined or has_one_tail(page, layout, i) })
     and every j in 0..layout.size {
       every i in 0..j {
-        are_compatible(page, page.speeches[i], layout[i], page.speeches[j], layout[j])
+        are_compatible(page, page.speeches[i], layout[i], page.speeches[j], layout[j], i + 1 == j)
       }
     }
 }

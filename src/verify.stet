@@ -1,7 +1,7 @@
 // Checks a layout against its evidence, in whole numbers. It trusts nothing that the search did.
 import ./geometry { Ellipse, Point }
 import ./page { Page, Speech, text_fits }
-import ./rules { Balloon, Part, Tail }
+import ./rules { Balloon, Link, Part, Tail }
 
 // Something that's wrong with a balloon, or that its evidence doesn't rule out.
 pub type Flaw =
@@ -11,6 +11,10 @@ pub type Flaw =
   | tail_misaimed
   | no_tail
   | second_tail(earlier: Size)
+  | no_link
+  | stray_link
+  | link_malformed
+  | link_touches_own_tail
   | stray_evidence(Part)
   | leaves_panel(Part)
   | covers_face(Part, face: Size)
@@ -31,6 +35,7 @@ pub fn faults(page: Page, layout: [Balloon]) -> List<Fault> {
       found.push(:flawed(later, flaw))
     }
 
+    if link_flaw(page, layout, later) is some(flaw) { found.push(:flawed(later, flaw)) }
     if not page.speeches[later].joined and tail_count_fault(page, layout, later) is some(fault) {
       found.push(fault)
     }
@@ -55,6 +60,24 @@ fn own_flaw(page: Page, speech: Speech, balloon: Balloon) -> Flaw? {
   none
 }
 
+fn link_flaw(page: Page, layout: [Balloon], index: Size) -> Flaw? {
+  require index < layout.size, layout.size == page.speeches.size
+  claim if result is none { rules.is_well_linked(page, layout, index) }
+
+  speech = page.speeches[index]
+  balloon = layout[index]
+  if speech.joined and balloon.link is none { return :no_link }
+  if not speech.joined and balloon.link is not none { return :stray_link }
+  if trespass(page, speech, balloon, :link) is some(flaw) { return flaw }
+  link = try balloon.link
+  if not is_linked(page, layout[index - 1].ellipse, balloon.ellipse, link) {
+    return :link_malformed
+  }
+
+  if not is_parted(balloon, :link, balloon, :tail) { return :link_touches_own_tail }
+  none
+}
+
 fn trespass(page: Page, speech: Speech, balloon: Balloon, part: Part) -> Flaw? {
   claim if result is none and balloon.shape(part) is some(drawn) {
     rules.is_in_the_clear(page, speech, drawn)
@@ -73,12 +96,25 @@ fn trespass(page: Page, speech: Speech, balloon: Balloon, part: Part) -> Flaw? {
 pub fn is_attached(page: Page, ellipse: Ellipse, tail: Tail) -> Bool {
   claim result == rules.is_attached(page, ellipse, tail)
 
-  [left, right] = tail.base
+  is_rooted(page, ellipse, tail.base)
+    and not ellipse.contains(tail.tip)
+    and geometry.turn(tail.tip, tail.base[0], tail.base[1]) != 0
+}
+
+pub fn is_linked(page: Page, previous: Ellipse, own: Ellipse, link: Link) -> Bool {
+  claim result == rules.is_linked(page, previous, own, link)
+
+  is_rooted(page, previous, link.from)
+    and is_rooted(page, own, link.to)
+    and link.corners().is_convex()
+}
+
+// Whether a tail's base, or a link's end, is narrow and in the ellipse.
+fn is_rooted(page: Page, ellipse: Ellipse, corners: [Point; 2]) -> Bool {
+  [left, right] = corners
   ellipse.contains(left)
     and ellipse.contains(right)
-    and not ellipse.contains(tail.tip)
     and left.distance_squared(right) <= page.style.tail_width * page.style.tail_width
-    and geometry.turn(tail.tip, left, right) != 0
 }
 
 pub fn is_aimed(page: Page, speech: Speech, center: Point, tail: Tail) -> Bool {
@@ -116,7 +152,14 @@ fn clashes(page: Page, layout: [Balloon], later: Size) -> List<Fault> {
   require later < layout.size, layout.size == page.speeches.size
   claim if result.is_empty() {
     every i in 0..later {
-      rules.are_compatible(page, page.speeches[i], layout[i], page.speeches[later], layout[later])
+      rules.are_compatible(
+        page,
+        page.speeches[i],
+        layout[i],
+        page.speeches[later],
+        layout[later],
+        i + 1 == later,
+      )
     }
   }
 
@@ -137,6 +180,7 @@ fn clash(page: Page, layout: [Balloon], earlier: Size, later: Size) -> Flaw? {
       layout[earlier],
       page.speeches[later],
       layout[later],
+      earlier + 1 == later,
     )
   }
 
@@ -144,6 +188,7 @@ fn clash(page: Page, layout: [Balloon], earlier: Size, later: Size) -> Flaw? {
   second = layout[later]
   for part in Part.all {
     for other in Part.all {
+      if earlier + 1 == later and part == :link and other == :ellipse { continue }
       if not is_parted(second, part, first, other) { return :touches(part, earlier, other) }
     }
   }
@@ -176,6 +221,10 @@ pub fn Fault.describe(self, page: Page) -> Text {
     :no_tail => "neither {name} nor any balloon that's joined to it has a tail"
     :second_tail(earlier) =>
       "{page.speeches[earlier].name()} and {name} both have a tail, though they're in one chain"
+    :no_link => "{name} is joined, but has no link"
+    :stray_link => "{name} has a link, but isn't joined"
+    :link_malformed => "the link of {name} isn't a narrow, convex band between its two balloons"
+    :link_touches_own_tail => "the link of {name} may touch the tail of {name}"
     :stray_evidence(part) => "{name} has evidence for a {part.noun}, but no {part.noun}"
     :leaves_panel(part) => "the {part.noun} of {name} may leave its panel"
     :covers_face(part, face) => "the {part.noun} of {name} may cover face {face + 1}"

@@ -1,6 +1,7 @@
+import ./evidence
 import ./geometry { Coordinate, Line }
 import ./rules { Evidence }
-import ./samples { page_of, panel, rectangle, speech }
+import ./samples { joined, page_of, panel, rectangle, speech }
 
 // Two speakers stand side by side, at x = 100 and x = 300.
 fn duet(more_faces: [Text] = [], direction: Str = "left_to_right", top: Int = 0) -> Page {
@@ -126,6 +127,11 @@ test "a fault's message names the balloons that are at fault" {
     (:no_tail, [1], `neither "b" nor any balloon that's joined to it has a tail`),
     (:second_tail(0), [0, 1], `"a" and "b" both have a tail, though they're in one chain`),
     (:stray_evidence(:tail), [1], `"b" has evidence for a tail, but no tail`),
+    (:no_link, [1], `"b" is joined, but has no link`),
+    (:stray_link, [1], `"b" has a link, but isn't joined`),
+    (:link_malformed, [1], `the link of "b" isn't a narrow, convex band between its two balloons`),
+    (:link_touches_own_tail, [1], `the link of "b" may touch the tail of "b"`),
+    (:leaves_panel(:link), [1], `the link of "b" may leave its panel`),
     (:leaves_panel(:ellipse), [1], `the balloon of "b" may leave its panel`),
     (:covers_face(:tail, 1), [1], `the tail of "b" may cover face 2`),
     (:touches(:tail, 0, :ellipse), [0, 1], `the tail of "b" may touch the balloon of "a"`),
@@ -134,4 +140,114 @@ test "a fault's message names the balloons that are at fault" {
 
   expect Fault.flawed(1, flaw).describe(duet()) == message
   expect Fault.flawed(1, flaw).speeches() == named
+}
+
+// One speaker has three turns in a chain.
+fn soliloquy(faces: [Text] = [], border: Str = "[[0,0],[600,0],[600,300],[0,300]]") -> Page {
+  speeches = [
+    speech("a", 1, (92, 42), (300, 150)),
+    joined(speech("b", 2, (92, 42), (300, 150))),
+    joined(speech("c", 3, (92, 42), (300, 150))),
+  ]
+  page_of([panel(border, speeches)], faces)
+}
+
+fn band(
+  left: Coordinate,
+  right: Coordinate,
+  top: Coordinate = 54,
+  bottom: Coordinate = 66,
+) -> Link {
+  Link {
+    from: [Point(left, top), Point(left, bottom)],
+    to: [Point(right, top), Point(right, bottom)],
+  }
+}
+
+// The chain is a row, with its tail in the middle. After the change it gets the best evidence.
+fn chain_faults(page: Page, change: fn(edit List<Balloon>)) -> List<Fault> {
+  var row: List<Balloon> = [
+    Balloon { ..balloon_above("a", 100), tail: none },
+    Balloon { ..balloon_above("b", 300), link: band(166, 234) },
+    Balloon { ..balloon_above("c", 500), tail: none, link: band(366, 434) },
+  ]
+  change(edit row)
+  evidence.attach(page, edit row)
+  faults(page, row)
+}
+
+test "a chain has exactly one tail, on any of its balloons" {
+  (on_a, on_b, on_c, expected): (Bool, Bool, Bool, List<Fault>) = each(
+    (true, false, false, []),
+    (false, true, false, []),
+    (false, false, true, []),
+    (false, false, false, [:flawed(0, :no_tail)]),
+    (true, true, false, [:flawed(1, :second_tail(0))]),
+    (true, false, true, [:flawed(2, :second_tail(0))]),
+  )
+
+  found = chain_faults(soliloquy(), row => {
+    if on_a {
+      row[0].tail = Tail { base: [Point(144, 86), Point(150, 78)], tip: Point(296, 148) }
+    }
+
+    if not on_b { row[1].tail = none }
+    if on_c {
+      row[2].tail = Tail { base: [Point(456, 86), Point(450, 78)], tip: Point(304, 148) }
+    }
+  })
+
+  expect found == expected
+}
+
+test "joined speeches have links, and no others do" {
+  expect chain_faults(soliloquy(), row => row[2].link = none) == [:flawed(2, :no_link)]
+  expect chain_faults(soliloquy(), row => row[0].link = band(90, 110)) == [:flawed(0, :stray_link)]
+  expect faults_after(balloon => balloon.link = band(166, 234)).has(:flawed(1, :stray_link))
+  expect faults_after(balloon => balloon.evidence.link = []) == [:flawed(1, :stray_evidence(:link))]
+}
+
+test "a link is narrow, ends in both ellipses, and is convex either way round" {
+  for good in [band(366, 434, 52, 68), band(366, 434, 68, 52), band(300, 500)] {
+    expect chain_faults(soliloquy(), row => row[2].link = good) == []
+  }
+
+  usual = band(366, 434)
+  bad = each(
+    Link { ..usual, from: [Point(366, 52), Point(366, 69)] },  // Too wide.
+    Link { ..usual, to: [Point(434, 52), Point(434, 69)] },
+    band(371, 434),  // Too short.
+    band(366, 429),
+    band(434, 366),                                          // Backward.
+    Link { ..usual, to: [Point(434, 66), Point(434, 54)] },  // Twisted.
+    Link { ..usual, to: [Point(434, 60), Point(434, 60)] },  // A triangle.
+    Link { ..usual, to: [Point(434, 54), Point(444, 54)] },  // Three in line.
+    Link { ..usual, to: [Point(434, 58), Point(444, 58)] },  // Dented.
+  )
+  expect chain_faults(soliloquy(), row => row[2].link = bad) == [:flawed(2, :link_malformed)]
+}
+
+test "a link may not graze or hide a face, or graze the border" {
+  expect chain_faults(soliloquy(["[[200,67],[215,120],[185,120]]"]), _ => {}) == []
+  face = each("[[200,66],[215,120],[185,120]]", "[[199,59],[201,59],[200,61]]")
+  expect chain_faults(soliloquy([face]), _ => {}) == [:flawed(1, :covers_face(:link, 0))]
+  notched = "[[0,0],[390,0],[400,54],[410,0],[600,0],[600,300],[0,300]]"
+  expect chain_faults(soliloquy(border: notched), _ => {}) == [:flawed(2, :leaves_panel(:link))]
+}
+
+test "a link may not touch its chain's tail or other links, even inside a balloon" {
+  root = [Point(300, 80), Point(300, 90)]
+  expect chain_faults(soliloquy(), row => row[1].link = Link { ..band(166, 234), to: root })
+    == [:flawed(1, :link_touches_own_tail)]
+  expect chain_faults(soliloquy(), row => row[2].link = Link { ..band(366, 434), from: root })
+    == [:flawed(2, :touches(:link, 1, :tail))]
+  expect chain_faults(soliloquy(), row => row[2].link = band(234, 434))
+    == [:flawed(2, :touches(:link, 1, :link))]
+}
+
+test "a link may not skip a turn, or touch a third ellipse of its chain" {
+  expect chain_faults(soliloquy(), row => row[2].link = band(140, 460, 36, 46))
+    == [:flawed(2, :link_malformed), :flawed(2, :touches(:link, 0, :ellipse))]
+  expect chain_faults(soliloquy(), row => row[1].link = band(140, 460, 36, 46))
+    == [:flawed(1, :link_malformed), :flawed(2, :touches(:ellipse, 1, :link))]
 }
