@@ -28,7 +28,7 @@ A joined speech has to follow one in the same panel, with the same `speaker`, or
 |-|-|-|
 | `padding` | 4 | Added to each side of a block of text |
 | `spacing` | 8 | The clear space that the search would like around a balloon |
-| `tail_width` | 16 | The most that a tail's base may measure. At least 4 |
+| `tail_width` | 16 | The most that a tail's base, or an end of a link, may measure. At least 4 |
 | `tail_gap` | 12 | The most that a tail may stop short by. At least 4 |
 
 The defaults suit a page about 1,000 units wide.
@@ -40,17 +40,24 @@ The defaults suit a page about 1,000 units wide.
   {"id": "a",
    "ellipse": {"center": [100, 60], "rx": 71, "ry": 36},
    "tail": {"base": [[92, 90], [108, 90]], "tip": [100, 144]},
-   "evidence": {"ellipse": [{"a": 1, "b": 0, "c": 172}, …], "tail": […]}}
+   "evidence": {"ellipse": [{"a": 1, "b": 0, "c": 172}, …], "tail": […]}},
+  {"id": "b",
+   "ellipse": {"center": [300, 60], "rx": 71, "ry": 36},
+   "link": {"from": [[166, 54], [166, 66]], "to": [[234, 54], [234, 66]]},
+   "evidence": {"ellipse": […], "link": […]}}
 ]}
 ```
+
+A balloon's shapes are its ellipse, and any tail or link. If it has no `tail` or no `link`, it leaves that field out, in its evidence too.
 
 There's one balloon for each speech, in speaking order. To verify it, test these for each:
 
 1. **Size.** `rx` is ⌊(width + 2·padding) / √2⌋ + 1, or 4 if that's more, and `ry` likewise.
-2. **Clearance.** The obstacles of an ellipse or a tail are the edges of its panel, the edges of every face, and every earlier ellipse and tail. For each obstacle, the shape's evidence has a line with ax + by < c on all of the shape, and ax + by > c on all of the obstacle. For an edge or a triangle, test the corners. An ellipse is all on its center's side if (ax + by − c)² > (a·rx)² + (b·ry)² at the center.
-3. **Side.** The center and the tip are inside the panel, and outside every face. Since the shapes meet no edge, so is the rest of them.
+2. **Clearance.** A shape's obstacles are the edges of its panel, the edges of every face, and every earlier speech's shapes. A link's also include its own balloon's tail, and leave out the ellipse that it comes from. For each obstacle, the shape's evidence has a line with ax + by < c on all of the shape, and ax + by > c on all of the obstacle. For an edge, a tail or a link, test the corners. An ellipse is all on its center's side if (ax + by − c)² > (a·rx)² + (b·ry)² at the center.
+3. **Side.** The center, a tail's tip and a link's first corner are inside the panel, and outside every face. Since the shapes meet no edge, so is the rest of them.
 4. **Order.** For every earlier balloon in the panel, this one's top is at or below that one's bottom, or else its top is no higher than that one's and its center is further along in the reading direction.
-5. **Tail.** Its base's corners are in the ellipse, at most `tail_width` apart, and not both to one side of the line through the center and the speaker. Its tip is outside the ellipse, not in line with the base, and within 1 of the segment from the center to the speaker. The tip is within `tail_gap` of the speaker, of the outline of a face that the speaker is in, or of the panel's outline if the speaker is outside it. A speaker who's exactly on an outline counts as in that face, or outside that panel.
+5. **Tail.** Exactly one balloon of each chain has one, and any of them may. Its base's corners are in the ellipse, at most `tail_width` apart, and not both to one side of the line through the center and the speaker. Its tip is outside the ellipse, not in line with the base, and within 1 of the segment from the center to the speaker. The tip is within `tail_gap` of the speaker, of the outline of a face that the speaker is in, or of the panel's outline if the speaker is outside it. A speaker who's exactly on an outline counts as in that face, or outside that panel.
+6. **Link.** Each joined speech's balloon has one, and no other does. In `{"from": [p, q], "to": [r, s]}`, p and q are in the previous balloon's ellipse, and r and s are in its own. Each pair is at most `tail_width` apart. The link is the quadrilateral p, q, s, r, which is convex, either way round, with no three corners in line.
 
 ## An unsolved report
 
@@ -61,7 +68,7 @@ There's one balloon for each speech, in speaking order. To verify it, test these
 ]}
 ```
 
-A proof shows that the named balloons have no centers that pass the tests above, even without their tails. It can't have more names than the page has speeches, and its steps number those balloons from 0.
+A proof shows that the named balloons have no centers that pass the tests above, even without their tails and links. It can't have more names than the page has speeches, and its steps number those balloons from 0.
 
 Keep a stack of regions, each of which has a box of centers for each balloon. In the first, x runs from left + rx to right − rx − 1 of the panel's bounds, and y likewise. Each step pops a region, and the stack has to end empty.
 

@@ -14,7 +14,7 @@ pub type Detail = Int where min_detail <= it <= geometry.max_coordinate
 pub data Style {
   padding: Margin = 4,      // Added to each side of a block of text.
   spacing: Margin = 8,      // The clear space that the search would like around a balloon.
-  tail_width: Detail = 16,  // The most that a tail's base may measure.
+  tail_width: Detail = 16,  // The most that a tail's base, or an end of a link, may measure.
   tail_gap: Detail = 12,    // The most that a tail may stop short by.
 }
 

@@ -78,7 +78,12 @@ def speeches_of(page, style):
         for panel in page["panels"]
         for speech in panel.get("speeches", [])
     ]
-    return sorted(speeches, key=lambda speech: speech["turn"])
+    speeches.sort(key=lambda speech: speech["turn"])
+    for previous, speech in zip([None, *speeches], speeches):
+        if speech.get("joined"):
+            need(previous and previous["panel"] is speech["panel"], "a chain is in one panel")
+            need(previous["speaker"] == speech["speaker"], "a chain has one speaker")
+    return speeches
 
 
 def audit_tail(style, faces, speech, center, tail):
@@ -95,26 +100,60 @@ def audit_tail(style, faces, speech, center, tail):
     need(any(is_near(tip, a, b, style["tail_gap"]) for a, b in stops), "the tail is long enough")
 
 
+def audit_link(style, previous, own, link):
+    for (speech, center), (left, right) in [(previous, link["from"]), (own, link["to"])]:
+        need(covers(speech, center, left) and covers(speech, center, right), "the link is attached")
+        need(is_near(left, right, right, style["tail_width"]), "the link is narrow")
+    (p, q), (r, s) = link["from"], link["to"]
+    diagonals_cross = turn(p, s, q) * turn(p, s, r) < 0 and turn(q, r, p) * turn(q, r, s) < 0
+    need(diagonals_cross, "the link is convex")
+
+
+def audit_chains(speeches, balloons):
+    tail_counts = []
+    for speech, balloon in zip(speeches, balloons):
+        need(("link" in balloon) == speech.get("joined", False), "just the joined speeches have links")
+        if "link" not in balloon:
+            tail_counts.append(0)
+        tail_counts[-1] += "tail" in balloon
+    need(all(count == 1 for count in tail_counts), "each chain has one tail")
+
+
 def audit_layout(page, style, faces, speeches, balloons):
     need([b["id"] for b in balloons] == [s["id"] for s in speeches], "each speech has a balloon")
+    audit_chains(speeches, balloons)
     obstacles = [(edge, (0, 0)) for face in faces for edge in edges(face)]
-    placed = []
+    placed, previous_ellipse = [], None
     for speech, balloon in zip(speeches, balloons):
-        ellipse, tail = balloon["ellipse"], balloon["tail"]
+        ellipse = balloon["ellipse"]
         center = ellipse["center"]
         need((ellipse["rx"], ellipse["ry"]) == speech["radii"], "the ellipse fits its text")
         need(all(is_in_order(page, *earlier, speech, center) for earlier in placed), "the order")
-        audit_tail(style, faces, speech, center, tail)
 
-        shapes = {"ellipse": ([center], speech["radii"]), "tail": ([tail["tip"], *tail["base"]], (0, 0))}
+        shapes = {"ellipse": ([center], speech["radii"])}
+        if "tail" in balloon:
+            tail = balloon["tail"]
+            audit_tail(style, faces, speech, center, tail)
+            shapes["tail"] = [tail["tip"], *tail["base"]], (0, 0)
+        if "link" in balloon:
+            link = balloon["link"]
+            audit_link(style, placed[-1], (speech, center), link)
+            shapes["link"] = link["from"] + link["to"], (0, 0)
+        need(balloon["evidence"].keys() == shapes.keys(), "the evidence is for the balloon's shapes")
+
         border = [(edge, (0, 0)) for edge in edges(speech["panel"])]
         for part, shape in shapes.items():
             anchor, lines = shape[0][0], balloon["evidence"][part]
             need(encloses(speech["panel"], anchor), f"the {part} is in its panel")
             need(not any(encloses(face, anchor) for face in faces), f"the {part} is in no face")
-            need(all(is_parted(shape, other, lines) for other in border + obstacles), f"the {part} is clear")
+            others = border + obstacles
+            if part == "link":
+                others = [other for other in others if other is not previous_ellipse]
+                others += [shapes["tail"]] if "tail" in shapes else []
+            need(all(is_parted(shape, other, lines) for other in others), f"the {part} is clear")
         obstacles += shapes.values()
         placed.append((speech, center))
+        previous_ellipse = shapes["ellipse"]
 
 
 def audit_proof(page, faces, named, steps):
