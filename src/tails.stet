@@ -1,10 +1,11 @@
 // Draws the tail for a balloon at a given place: a straight triangle that aims at the speaker.
+// A link is drawn much the same way, with a tail's base at each end.
 import vectors { vec2 }
 import ./gaps { Vector, nearest_point, vector }
 import ./geometry { Ellipse, Point }
 import ./outline { Outline }
 import ./page { Page, Speech, Style }
-import ./rules { Tail }
+import ./rules { Link, Tail }
 import ./verify
 
 // A tail can't go all the way to a speaker who's in a face or off the panel. `barriers` are the
@@ -31,7 +32,7 @@ pub fn Target.aim_from(self, page: Page, ellipse: Ellipse) -> Aim {
 
   // Half of the allowed gap leaves room to round the tip either way.
   reach = path.length() * @open_fraction(center, path) - F64(page.style.tail_gap) / 2.0
-  length = reach - 1.0 / direction.over(radii(ellipse)).length()
+  length = reach - radius_along(ellipse, direction)
   var tail = pointing(ellipse, direction, reach, page.style)
   if length <= 0.0 or (tail is some(drawn) and not verify.is_attached(page, ellipse, drawn)) {
     tail = none
@@ -60,22 +61,53 @@ fn Target.open_fraction(self, start: Vector, path: Vector) -> F64 {
 fn radii(ellipse: Ellipse) -> Vector { vec2(F64(ellipse.rx), F64(ellipse.ry)) }
 
 fn pointing(ellipse: Ellipse, direction: Vector, reach: F64, style: Style) -> Tail? {
-  center = vector(ellipse.center)
+  Tail {
+    base: try base_facing(ellipse, direction, base_width(ellipse, style)),
+    tip: try nearest_point(vector(ellipse.center) + direction.scale(reach)),
+  }
+}
 
-  // Rounding the corners can add up to two units to the base.
-  width = F64(min(style.tail_width - 2, min(ellipse.rx, ellipse.ry)))
+pub data Bridge {
+  link: Link?,  // None if there's no room for one.
+  length: F64,  // From rim to rim, and negative if the balloons overlap.
+}
+
+// The link runs along the line between the centers.
+pub fn bridge(page: Page, previous: Ellipse, own: Ellipse) -> Bridge {
+  path = vector(own.center) - vector(previous.center)
+  direction = path.normalize() else vec2(0.0, 1.0)
+  length = path.length() - radius_along(previous, direction) - radius_along(own, direction)
+  var link = joining(previous, own, direction, page.style)
+  if link is some(drawn) and not verify.is_linked(page, previous, own, drawn) { link = none }
+  Bridge { link, length }
+}
+
+fn joining(previous: Ellipse, own: Ellipse, direction: Vector, style: Style) -> Link? {
+  width = min(base_width(previous, style), base_width(own, style))
+  [right, left] = try base_facing(own, direction.scale(-1.0), width)
+  Link { from: try base_facing(previous, direction, width), to: [left, right] }
+}
+
+// Rounding the corners can add up to two units to the base.
+fn base_width(ellipse: Ellipse, style: Style) -> F64 {
+  F64(min(style.tail_width - 2, min(ellipse.rx, ellipse.ry)))
+}
+
+fn base_facing(ellipse: Ellipse, direction: Vector, width: F64) -> [Point; 2]? {
+  center = vector(ellipse.center)
   left = direction.perpendicular().scale(width / 2.0)
   right = left.scale(-1.0)
   root = direction.scale(min(to_rim(ellipse, left, direction), to_rim(ellipse, right, direction)))
 
   // Rounding toward the center keeps a corner inside the ellipse.
-  Tail {
-    base: [
-      try nearest_point(center + (root + left).map(value => value.trunc())),
-      try nearest_point(center + (root + right).map(value => value.trunc())),
-    ],
-    tip: try nearest_point(center + direction.scale(reach)),
-  }
+  [
+    try nearest_point(center + (root + left).map(value => value.trunc())),
+    try nearest_point(center + (root + right).map(value => value.trunc())),
+  ]
+}
+
+fn radius_along(ellipse: Ellipse, direction: Vector) -> F64 {
+  1.0 / direction.over(radii(ellipse)).length()
 }
 
 // The distance to the rim from a point inside the ellipse, given by its offset from the center.

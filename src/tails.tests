@@ -80,3 +80,33 @@ test "a tail stops at the same place on a page that's flipped over, and the chec
     expect verify.is_aimed(flipped, flipped.speeches[0], center, tail)
   }
 }
+
+test "balloons that are a few units apart have a link, about as wide as a tail's base" (
+  x: Position,
+  y: Position,
+  sizes: [(TextSide, TextSide); 2],
+) {
+  page = scene((0, 10), sizes[0])
+  previous = page.speeches[0].ellipse_at(Point(0, 0))
+  own = scene((0, 10), sizes[1]).speeches[0].ellipse_at(Point(x, y))
+  Bridge { link, length } = bridge(page, previous, own)
+  if length >= 3.0 { expect link is not none }
+  if link is some(Link { from, to }) {
+    wanted = min(14, min(min(previous.rx, previous.ry), min(own.rx, own.ry)))
+    for [left, right] in [from, to] {
+      expect (wanted - 3).pow(2) <= left.distance_squared(right) <= (wanted + 2).pow(2)
+    }
+  }
+}
+
+test "a link runs from rim to rim" {
+  page = scene((0, 10))
+  bridged = bridge(
+    page,
+    page.speeches[0].ellipse_at(Point(100, 60)),
+    page.speeches[0].ellipse_at(Point(300, 60)),
+  )
+  expect bridged.link
+    == Link { from: [Point(169, 67), Point(169, 53)], to: [Point(231, 67), Point(231, 53)] }
+  expect bridged.length.round() == 58.0
+}
