@@ -3,13 +3,14 @@ import ./gaps
 import ./geometry { Bounds, Ellipse, Point, Shape }
 import ./outline { Outline, Side }
 import ./page { Direction, Page, Speech }
-import ./rules { Tail }
+import ./rules { Link, Tail }
 import ./tails { Target }
 
 // A narrower gap counts as a touch, since it might be an error of rounding.
 const min_gap = 0.01
 
 // Costs are in units of tail length. These are the costs of one unit of each other blemish.
+const link_cost = 1.5  // The length of a link.
 const crowding_cost = 4.0  // Less space than the style asks for.
 const stubbiness_cost = 3.0  // A tail that's less than twice as long as it's wide.
 const shortfall_cost = 0.3  // A tip that's far from the mouth.
@@ -35,8 +36,16 @@ fn Score.add_gap(edit self, width: F64, wanted: F64) {
   @cost += crowding_cost * (wanted - width.clamp(0.0, wanted))
 }
 
-// A balloon at some place. `score` leaves out the other balloons.
-pub data Placement { panel: Size, ellipse: Ellipse, tail: Tail?, score: Score }
+// A balloon at some place. `score` leaves out the other balloons. A tail or a link that it should
+// have is none if there's no room for it.
+pub data Placement {
+  panel: Size,
+  ellipse: Ellipse,
+  bears_tail: Bool,
+  tail: Tail?,
+  link: Link?,
+  score: Score,
+}
 
 type Obstacle { outline: Outline, bounds: Bounds }
 
@@ -92,19 +101,27 @@ fn surrounds(outer: Outline, inner: Outline) -> Bool {
 
 pub fn Scene.panel_bounds(self) -> Bounds { @border.bounds }
 
-// The space that a balloon would like around it. A tail makes do with half.
+// The space that a balloon would like around it. A tail or a link makes do with half.
 fn spacing(page: Page) -> F64 { F64(page.style.spacing) + 2.0 * min_gap }
 
-pub fn Scene.place(self, page: Page, center: Point) -> Placement {
+// `joined_to` is the previous balloon's ellipse, if the speech is joined.
+pub fn Scene.place(
+  self,
+  page: Page,
+  center: Point,
+  bears_tail: Bool = true,
+  joined_to: Ellipse? = none,
+) -> Placement {
   ellipse = @speech.ellipse_at(center)
-  aim = @target.aim_from(page, ellipse)
-  var score = Score {
-    cost: aim.length
-      + stubbiness_cost * max(2.0 * F64(page.style.tail_width) - aim.length, 0.0)
-      + shortfall_cost * aim.shortfall
-      + lowness_cost * F64(max(ellipse.bottom() - @speech.speaker.y, 0)),
+  var score = Score {}, aim: tails.Aim? = none
+  if bears_tail { aim = @target.aim_from(page, ellipse) }
+  if aim is some(tails.Aim { length, shortfall, .. }) {
+    score.cost = length
+      + stubbiness_cost * max(2.0 * F64(page.style.tail_width) - length, 0.0)
+      + shortfall_cost * shortfall
   }
 
+  score.cost += lowness_cost * F64(max(ellipse.bottom() - @speech.speaker.y, 0))
   wanted = spacing(page)
   score.add_gap(@border.signed_gap_to(ellipse, :inside, wanted), wanted)
   for face in @faces {
@@ -115,18 +132,43 @@ pub fn Scene.place(self, page: Page, center: Point) -> Placement {
     score.cost += inset_cost * (wanted - panel.signed_gap_to(ellipse, :outside, wanted))
   }
 
-  if aim.tail is some(tail) {
-    at_tip = min(wanted / 2.0, F64(page.style.tail_gap) / 3.0)
-    score.add_gap(@border.gap_to(tail.shape(), at_tip), at_tip)
-    for face in @faces { score.add_gap(face.gap_to(tail.shape(), at_tip), at_tip) }
-  } else {
-    score.add_fault(max(3.0 - aim.length, 0.0))
+  if aim?.tail is some(tail) {
+    @score_clearance(edit score, tail.shape(), min(wanted / 2.0, F64(page.style.tail_gap) / 3.0))
+  } else if aim is some(blocked) {
+    score.add_fault(max(3.0 - blocked.length, 0.0))
   }
 
-  Placement { panel: @speech.panel.number, ellipse, tail: aim.tail, score }
+  bridge = joined_to.map(previous => tails.bridge(page, previous, ellipse))
+  if bridge is some(bridged) { score.cost += link_cost * max(bridged.length, 0.0) }
+  if bridge?.link is some(link) {
+    @score_clearance(edit score, link.shape(), wanted / 2.0)
+    if aim?.tail is some(tail) { score.add_pair(link.shape(), tail.shape(), wanted / 2.0) }
+  } else if bridge is some(blocked) {
+    score.add_fault(max(3.0 - blocked.length, 0.0))
+  }
+
+  Placement {
+    panel: @speech.panel.number,
+    ellipse,
+    bears_tail,
+    tail: aim?.tail,
+    link: bridge?.link,
+    score,
+  }
 }
 
-pub fn score_pair(page: Page, earlier: Placement, later: Placement) -> Score {
+fn Scene.score_clearance(self, edit score: Score, shape: Shape, wanted: F64) {
+  score.add_gap(@border.gap_to(shape, wanted), wanted)
+  for face in @faces { score.add_gap(face.gap_to(shape, wanted), wanted) }
+}
+
+// Balloons `are_adjacent` if no speech comes between them.
+pub fn score_pair(
+  page: Page,
+  earlier: Placement,
+  later: Placement,
+  are_adjacent: Bool = false,
+) -> Score {
   var score = Score {}
   wanted = spacing(page)
   score.add_pair(:ellipse(earlier.ellipse), :ellipse(later.ellipse), wanted)
@@ -137,6 +179,20 @@ pub fn score_pair(page: Page, earlier: Placement, later: Placement) -> Score {
   if later.tail is some(tail) {
     score.add_pair(:ellipse(earlier.ellipse), tail.shape(), wanted / 2.0)
     if earlier.tail is some(other) { score.add_pair(other.shape(), tail.shape(), wanted / 2.0) }
+  }
+
+  if earlier.link is some(link) {
+    score.add_pair(link.shape(), :ellipse(later.ellipse), wanted / 2.0)
+    if later.tail is some(tail) { score.add_pair(link.shape(), tail.shape(), wanted / 2.0) }
+  }
+
+  if later.link is some(link) {
+    if not are_adjacent {
+      score.add_pair(:ellipse(earlier.ellipse), link.shape(), wanted / 2.0)
+    }
+
+    if earlier.tail is some(tail) { score.add_pair(tail.shape(), link.shape(), wanted / 2.0) }
+    if earlier.link is some(other) { score.add_pair(other.shape(), link.shape(), wanted / 2.0) }
   }
 
   if earlier.panel == later.panel

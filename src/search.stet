@@ -2,8 +2,8 @@
 // rises as the search cools. Seeds and budgets are fixed, so a page always gets the same answer.
 import random { Rng }
 import ./gaps
-import ./geometry { Bounds, Point }
-import ./page { Page, Style }
+import ./geometry { Bounds, Ellipse, Point }
+import ./page { Page, Run, Style }
 import ./scoring { Placement, Scene, Score, score_pair }
 
 const attempts_per_round = 16
@@ -66,23 +66,33 @@ fn energy(score: Score, price: F64) -> F64 {
 
 fn anneal(page: Page, scenes: [Scene], moves: Int, seed: Int) -> Attempt {
   var rng = random.new(seed)
-  var current = scenes.map(scene => scene.place(page, anywhere(scene, edit rng)))
+  var current = List<Placement>()
+  for index, scene in scenes {
+    current.push(
+      place(page, scenes, current, index, anywhere(scene, edit rng), not scene.speech.joined)
+    )
+  }
+
   var total = score_all(page, current)
   var best = Attempt { placements: current, score: total }
+  var trial = copy current  // Between moves, the two are the same.
   for move in 0..moves {
     progress = F64(move) / F64(moves)
     price = first_price * (last_price / first_price).pow(progress)
     for index, scene in scenes {
-      moved = scene.place(page, propose(scene, current[index].ellipse.center, edit rng))
-      before = score_one(page, current, index, current[index])
-      after = score_one(page, current, index, moved)
+      moved = make_move(page, scenes, edit trial, index, edit rng)
+      before = score_run(page, current, moved)
+      after = score_run(page, trial, moved)
 
       // It cools from about the balloon's size to a fraction of a unit.
       temperature = 0.25 * F64(8 * (scene.speech.rx + scene.speech.ry)).pow(1.0 - progress)
       rise = energy(after, price) - energy(before, price)
-      if rise > 0.0 and rng.float() >= (-rise / temperature).exp() { continue }
+      if rise > 0.0 and rng.float() >= (-rise / temperature).exp() {
+        for at in moved.start..moved.end { trial[at] = current[at] }
+        continue
+      }
 
-      current[index] = moved
+      for at in moved.start..moved.end { current[at] = trial[at] }
       total.add(after)
       total.add(Score { cost: -before.cost, faults: -before.faults, depth: -before.depth })
       if rank(total) < rank(best.score) { best = Attempt { placements: current, score: total } }
@@ -92,20 +102,86 @@ fn anneal(page: Page, scenes: [Scene], moves: Int, seed: Int) -> Attempt {
   best
 }
 
+// Moves the balloon at `index`, and returns the placements that changed.
+fn make_move(
+  page: Page,
+  scenes: [Scene],
+  edit placements: [Placement],
+  index: Size,
+  edit rng: Rng,
+) -> Run {
+  from = placements[index].ellipse.center
+  to = propose(scenes[index], from, edit rng)
+  chain = page.chain_of(index)
+  size = chain.end - chain.start
+  if size == 1 or not rng.chance(1.0 / F64(size)) {
+    placements[index] = place(page, scenes, placements, index, to, placements[index].bears_tail)
+    if index + 1 == chain.end { return Run { start: index, end: index + 1 } }
+
+    // The next balloon stays where it is, but its link has to follow.
+    next = placements[index + 1]
+    placements[index + 1] =
+      place(page, scenes, placements, index + 1, next.ellipse.center, next.bears_tail)
+    return Run { start: index, end: index + 2 }
+  }
+
+  // Links hold a balloon back. So now and then it brings along those before it in its chain, those
+  // after it or both, and it may take over the tail.
+  (brings_earlier, brings_later, takes_tail) = (rng.chance(0.5), rng.chance(0.5), rng.chance(0.5))
+  for at in chain.start..chain.end {
+    var center = placements[at].ellipse.center
+    if (at >= index or brings_earlier) and (at <= index or brings_later) {
+      center = shifted(scenes[at], center, to.x - from.x, to.y - from.y)
+    }
+
+    bears_tail = if takes_tail { at == index } else { placements[at].bears_tail }
+    placements[at] = place(page, scenes, placements, at, center, bears_tail)
+  }
+
+  chain
+}
+
+fn place(
+  page: Page,
+  scenes: [Scene],
+  placements: [Placement],
+  index: Size,
+  center: Point,
+  bears_tail: Bool,
+) -> Placement {
+  joined_to: Ellipse? = if page.speeches[index].joined {
+    placements[index - 1].ellipse
+  } else {
+    none
+  }
+
+  scenes[index].place(page, center, bears_tail, joined_to)
+}
+
 fn score_all(page: Page, placements: [Placement]) -> Score {
   var score = Score {}
-  for index, placement in placements {
-    score.add(score_one(page, placements[..=index], index, placement))
+  for index in 0..placements.size {
+    score.add(score_run(page, placements[..=index], Run { start: index, end: index + 1 }))
   }
 
   score
 }
 
-// The part of the whole score that depends on the balloon at `index`, if it's given `placement`.
-fn score_one(page: Page, placements: [Placement], index: Size, placement: Placement) -> Score {
-  var score = placement.score
-  for earlier in placements[..index] { score.add(score_pair(page, earlier, placement)) }
-  for later in placements[index + 1..] { score.add(score_pair(page, placement, later)) }
+// The part of the whole score that depends on the run's balloons.
+fn score_run(page: Page, placements: [Placement], run: Run) -> Score {
+  var score = Score {}
+  for index in run.start..run.end {
+    placement = placements[index]
+    score.add(placement.score)
+    for earlier in 0..index {
+      score.add(score_pair(page, placements[earlier], placement, earlier + 1 == index))
+    }
+
+    for later in run.end..placements.size {
+      score.add(score_pair(page, placement, placements[later], index + 1 == later))
+    }
+  }
+
   score
 }
 
@@ -119,7 +195,13 @@ fn propose(scene: Scene, center: Point, edit rng: Rng) -> Point {
   if rng.chance(0.1) { return anywhere(scene, edit rng) }
   Bounds { left, top, right, bottom } = scene.panel_bounds()
   stride = (1.0 + F64(max(right - left, bottom - top)) / 2.0).pow(rng.float())
-  x = center.x + gaps.rounded(stride * (2.0 * rng.float() - 1.0))
-  y = center.y + gaps.rounded(stride * (2.0 * rng.float() - 1.0))
-  Point(x.clamp(left, right), y.clamp(top, bottom))
+  dx = gaps.rounded(stride * (2.0 * rng.float() - 1.0))
+  dy = gaps.rounded(stride * (2.0 * rng.float() - 1.0))
+  shifted(scene, center, dx, dy)
+}
+
+// A step stops at the panel's bounds.
+fn shifted(scene: Scene, center: Point, dx: Int, dy: Int) -> Point {
+  Bounds { left, top, right, bottom } = scene.panel_bounds()
+  Point((center.x + dx).clamp(left, right), (center.y + dy).clamp(top, bottom))
 }

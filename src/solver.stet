@@ -4,7 +4,7 @@ import ./impossibility { is_impossible }
 import ./page { Page }
 import ./refuter
 import ./report { GaveUp, Impossible, Layout, Problem, Report, Unsolved, are_sound }
-import ./rules { Balloon, Evidence, Tail }
+import ./rules { Balloon, Evidence, Link, Tail }
 import ./scoring { Placement, score_pair }
 import ./search { search }
 import ./verify { Fault }
@@ -66,13 +66,15 @@ fn arrange(page: Page) -> List<Group> {
 
 fn with_evidence(page: Page, placements: [Placement]) -> List<Balloon> {
   var balloons = List<Balloon>()
-  for index, Placement { ellipse, tail, .. } in placements {
-    // Where there was no room for a tail, the check refuses this one and so names the balloon.
-    dot = Tail { base: [ellipse.center; 2], tip: ellipse.center }
+  for index, Placement { ellipse, bears_tail, tail, link, .. } in placements {
+    // Where there was no room for a tail or a link, the check refuses a dot and so names the
+    // balloon.
+    dot = [ellipse.center; 2]
     balloons.push(Balloon {
       id: page.speeches[index].id,
       ellipse,
-      tail: tail else dot,
+      tail: if bears_tail { tail else Tail { base: dot, tip: ellipse.center } } else { none },
+      link: if page.speeches[index].joined { link else Link { from: dot, to: dot } } else { none },
       evidence: Evidence { ellipse: [] },
     })
   }

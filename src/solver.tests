@@ -1,7 +1,7 @@
 import ./gaps
 import ./geometry { Point }
 import ./page { Style }
-import ./samples { page_of, panel, rectangle, speech }
+import ./samples { joined, page_of, panel, rectangle, speech }
 
 fn solved(page: Page) -> List<Balloon> {
   match solve(page) {
@@ -164,4 +164,59 @@ test "a balloon that spills over the next panel doesn't get that panel blamed" {
 
   expect solve(page)
     is :unsolved(Unsolved { problems: [:impossible(Impossible { balloons: ["huge"], .. })] })
+}
+
+// One speaker says it all in one chain, from the foot of a panel that's too narrow for a row.
+fn column(count: Size, height: Int, direction: Str = "left_to_right") -> Page {
+  speeches = List.filled_by(count, turn => {
+    entry = speech("s{turn}", turn, (160, 48), (150, height - 60))
+    if turn == 0 { entry } else { joined(entry) }
+  })
+
+  face = rectangle(110, height - 120, 190, height - 30)
+  page_of([panel(rectangle(0, 0, 300, height), speeches)], [face], direction)
+}
+
+test "a chain fits where three tails don't, with short links and the tail on its nearest balloon" {
+  layout = solved(column(3, 480, each("left_to_right", "right_to_left")))
+  expect layout.map(balloon => balloon.tail is not none) == [false, false, true]
+  expect 28.0 <= tail_length(layout[2]) <= 42.0
+  for index in 1..3 {
+    gap = gaps.between(:ellipse(layout[index - 1].ellipse), :ellipse(layout[index].ellipse), 8.0)
+    expect gap.width >= 7.5
+    expect layout[index].link is some(link) and link.from[0].distance_squared(link.to[0]) <= 14 * 14
+  }
+}
+
+test "the first balloon has the tail if the speaker is above the chain" {
+  speeches = [said("a", 1, (100, 20)), joined(said("b", 2, (100, 20)))]
+  layout = solved(page_of([panel(rectangle(0, 0, 200, 400), speeches)]))
+  expect 28.0 <= tail_length(layout[0]) <= 42.0
+}
+
+test "a chain is found with the narrowest links, the widest, and no spacing" {
+  style = Style { tail_width: each(4, 1_000_000), spacing: 0 }
+  expect solve(Page { ..column(3, 480), style }) is :solved(_)
+}
+
+test "a chain whose ellipses don't fit is proved impossible" {
+  expect solve(column(2, 260))
+    is :unsolved(Unsolved { problems: [:impossible(Impossible { balloons: ["s0", "s1"], .. })] })
+}
+
+test "a page that fails only by its link isn't called impossible" {
+  // Each half of the panel holds one balloon, and a face runs right across between them.
+  speeches = [said("a", 1, (5, 5)), joined(said("b", 2, (5, 5)))]
+  page = page_of([panel(rectangle(0, 0, 160, 200), speeches)], [rectangle(0, 95, 160, 105)])
+  expect solve(page) is :unsolved(Unsolved { problems: [:gave_up(_)] })
+}
+
+test "chains of overlapping panels keep clear of each other" {
+  border = rectangle(0, 0, 500, 400)
+  page = page_of([
+    panel(border, [said("a", 1, (250, 300)), joined(said("b", 2, (250, 300)))]),
+    panel(border, [said("c", 3, (250, 300)), joined(said("d", 4, (250, 300)))]),
+  ])
+
+  expect solved(page).map(balloon => balloon.link is not none) == [false, true, false, true]
 }
