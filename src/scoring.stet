@@ -68,7 +68,7 @@ fn Obstacle.signed_gap_to(self, ellipse: Ellipse, side: Side, enough: F64) -> F6
   -max(@gap_to(center, F64.infinity()), 0.0) - F64(max(ellipse.rx, ellipse.ry))
 }
 
-fn gap(shape: Shape, its_bounds: Bounds, other: Shape, enough: F64) -> F64 {
+inline fn gap(shape: Shape, its_bounds: Bounds, other: Shape, enough: F64) -> F64 {
   if F64(its_bounds.gap_to(other.bounds())) >= enough { return enough }
   min(gaps.between(shape, other, enough).width, enough)
 }
@@ -203,7 +203,8 @@ pub fn score_pair(
   score
 }
 
-fn Score.add_pair(edit self, first: Shape, second: Shape, wanted: F64) {
+// This and `gap` are inlined so that each caller keeps just the code for its own kinds of shape.
+inline fn Score.add_pair(edit self, first: Shape, second: Shape, wanted: F64) {
   @add_gap(gap(first, first.bounds(), second, wanted), wanted)
 }
 
