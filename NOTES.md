@@ -31,4 +31,4 @@ None.
 - Messages number the faces from 1, in the file's order.
 - `draw` refuses a layout that `check` would reject, and shows a speech's id if it has no text.
 - `draw` fills panels and faces translucently, so that none hides another.
-- `draw` shows a chain as one white shape, with no line across a link's ends and no link over any words. It clips the outline and words to the chain's ellipses, tail and links, so the outline lies inside their edge.
+- `draw` shows a chain as one white shape, with no line across a link's ends and no link over any words. It clips the outline and words to the chain's ellipses, tail and links, so the outline lies inside their edge. A link that's under 3 units wide gets a finer outline, so that it stays white.

@@ -1,9 +1,10 @@
 // Draws a layout as an SVG picture, with the panels and faces as guides in a group of their own.
 import markup
 import unicode
-import ./geometry { Bounds, Ellipse, Point }
+import ./gaps
+import ./geometry { Bounds, Ellipse, Point, segment }
 import ./page { Page, Speech }
-import ./rules { Balloon }
+import ./rules { Balloon, Link }
 
 const margin = 10
 
@@ -51,7 +52,7 @@ fn polygon(corners: [Point], fill: Str, stroke: Str) -> Html {
 // All of a chain's ink is clipped to the shapes that were checked, since a face may be a hair
 // outside them. So the outline lies inside their edge.
 fn figure(number: Int, speeches: [Speech], chain: [Balloon]) -> Html {
-  var rims = List<Html>(), clips = List<Html>(), tails = List<Html>()
+  var rims = List<Html>(), clips = List<Html>(), necks = List<Html>()
   var insides = List<Html>(), words = List<Html>()
   for index, balloon in chain {
     Ellipse { center, rx, ry } = balloon.ellipse
@@ -66,21 +67,50 @@ fn figure(number: Int, speeches: [Speech], chain: [Balloon]) -> Html {
     if balloon.tail is some(tail) {
       corners = "{pair(tail.base[0])} {pair(tail.tip)} {pair(tail.base[1])}"
       clips.push("<polygon points='{corners}'/>")
-      tails.push(outlined("{corners} {pair(center)}"))
+      necks.push(outlined("{corners} {pair(center)}", 2.0))
     }
+  }
+
+  for index, balloon in chain {
+    link = balloon.link else continue
+    geometry.Quadrilateral { a, b, c, d } = link.corners()
+    clips.push("<polygon points='{[a, b, c, d].map(pair).join(" ")}'/>")
+    necks.push(painted_link(chain[index - 1].ellipse, balloon.ellipse, link))
   }
 
   title = speeches.map(speech => printable(speech.id)).join(", ")
   """
     <clipPath id='balloon-{number}'>{rims}{clips}</clipPath>
     <g clip-path='url(#balloon-{number})'><title>{title}</title>{rims}
-    {tails}{insides}{words}</g>
+    {necks}{insides}{words}</g>
 
     """
 }
 
-fn outlined(corners: Str) -> Html {
-  "<polygon points='{corners}' fill='white' stroke='black' stroke-width='2' stroke-linejoin='round'/>\n"
+// Like a tail, a link is painted on into its ellipses, so that the lines across its ends are
+// hidden.
+fn painted_link(previous: Ellipse, own: Ellipse, link: Link) -> Html {
+  Link { from: [p, q], to: [r, s] } = link
+  corners = [sunk(previous, p), p, r, sunk(own, r), sunk(own, s), s, q, sunk(previous, q)]
+
+  // Half of a stroke shows. A very narrow link gets a finer one, so that a third of it stays white.
+  width = gaps.between(segment(p, r), segment(q, s), 3.0).width.clamp(0.0, 3.0)
+  outlined(corners.map(pair).join(" "), (200.0 * width / 3.0).round() / 100.0)
+}
+
+// Moves a point of the ellipse in to its long axis. In a flat ellipse, the way to the center would
+// run along the rim.
+fn sunk(ellipse: Ellipse, point: Point) -> Point {
+  Ellipse { center, rx, ry } = ellipse
+  depth = min(rx, ry)
+  Point(
+    center.x + (point.x - center.x) * (rx - depth) / rx,
+    center.y + (point.y - center.y) * (ry - depth) / ry,
+  )
+}
+
+fn outlined(corners: Str, stroke_width: F64) -> Html {
+  "<polygon points='{corners}' fill='white' stroke='black' stroke-width='{stroke_width}' stroke-linejoin='round'/>\n"
 }
 
 // A stand-in for the letterer's own type, sized by a guess at the width of a letter. A wide

@@ -8,6 +8,7 @@ from pathlib import Path
 from random import Random
 
 from audit import audit
+from picture import check_picture
 
 
 def run(*arguments):
@@ -56,6 +57,7 @@ def judge(page, *balloons):
     else:
         assert checked.returncode == drawn.returncode == 0, (checked.stderr, report)
         assert checked.stdout == f"verified: {len(balloons)} balloons, and every rule holds\n"
+        check_picture(page, report, drawn.stdout)
     return [line.removeprefix("balloons: rejected: ") for line in checked.stderr.splitlines()]
 
 
@@ -101,6 +103,21 @@ assert not judge(
     balloon("c", 320, 160, link=[[314, 92], [326, 92], [314, 128], [326, 128]]),
     balloon("d", 100, 190, tail_under(100, 190)),
 )
+
+# These are hard to draw. They end on the rims, cross all the words, skim the tops, and are very thin.
+for link in (
+    [[170, 54], [170, 66], [230, 54], [230, 66]],
+    [[30, 54], [30, 66], [370, 54], [370, 66]],
+    [[100, 24], [100, 36], [300, 24], [300, 36]],
+    [[166, 60], [166, 61], [234, 60], [234, 61]],
+):
+    assert judge(PAIR, A, balloon("b", 300, 60, TAIL, link)) == []
+
+# This link leaves a flat balloon far from its center.
+flat = page_of([SPEECHES[0] | {"width": 260, "height": 4}, SPEECHES[1] | {"height": 10}], FACE)
+drop = [[294, 25], [308, 24], [294, 48], [308, 48]]
+low = balloon("b", 300, 60, [[292, 70], [308, 70], [300, 144]], drop, ry=13)
+assert judge(flat, balloon("a", 195, 18, rx=190, ry=9), low) == []
 
 
 def any_end(rng, center_x):

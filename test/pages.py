@@ -8,9 +8,9 @@ from collections import Counter
 from pathlib import Path
 from random import Random
 from statistics import mean
-from xml.etree import ElementTree
 
 from audit import audit
+from picture import check_picture
 
 EXIT_CODES = {"solved": 0, "impossible": 3, "gave_up": 4}
 
@@ -35,33 +35,6 @@ def verdict_on(page):
             Path("page.json").write_text(json.dumps(with_only(page, problem["balloons"])))
             assert run("solve", "page.json").returncode == EXIT_CODES["impossible"], (problem["balloons"], page)
     return verdict
-
-
-def check_picture(page, report, svg):
-    """The guides are the page's own outlines, and all other ink is clipped to the audited shapes."""
-
-    def tags(parent):
-        return [child.tag.split("}")[1] for child in parent]
-
-    def points(corners):
-        return " ".join(f"{x},{y}" for x, y in corners)
-
-    guides, ink = picture = ElementTree.fromstring(svg)
-    drawn = [shape.get("points") for shape in guides if shape.get("points")]
-    assert drawn == [points(area["outline"]) for area in page["panels"] + page["faces"]], page
-    opacities = [float(shape.get("fill-opacity", 1)) for shape in guides if shape.get("points")]
-    assert all(opacity <= 0.5 for opacity in opacities), "a guide hides those under it"
-    assert not any(element.get("transform") for element in picture.iter())
-    assert tags(ink) == ["clipPath", "g"] * len(report["balloons"]), page
-    assert len({clip.get("id") for clip in ink[::2]}) == len(report["balloons"])
-    for balloon, clip, group in zip(report["balloons"], ink[::2], ink[1::2]):
-        ellipse, (left, right) = balloon["ellipse"], balloon["tail"]["base"]
-        numbers = zip(["cx", "cy", "rx", "ry"], [*ellipse["center"], ellipse["rx"], ellipse["ry"]])
-        assert tags(clip) == ["ellipse", "polygon"]
-        assert clip[0].attrib == {name: str(number) for name, number in numbers}
-        assert clip[1].attrib == {"points": points([left, balloon["tail"]["tip"], right])}
-        assert group.attrib == {"clip-path": f"url(#{clip.get('id')})"}
-        assert group.find("{*}text").text == balloon["id"]
 
 
 def with_only(page, ids):
