@@ -107,6 +107,7 @@ fn solve(page: Page) -> Exit {
   print("{report.text()}\n")
   :unsolved(unsolved) = report else return :done
   for problem in unsolved.problems { complain(problem.describe()) }
+  for suggestion in unsolved.suggestions(page) { complain(suggestion) }
   if unsolved.says_impossible() { :impossible } else { :gave_up }
 }
 

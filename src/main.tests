@@ -1,6 +1,6 @@
 // These tests run the real main on a simulated machine.
 import server/scenarios { CommandResult, run_command, write_file }
-import ./samples { page_text, panel, rectangle, speech }
+import ./samples { joined, page_text, panel, rectangle, speech }
 
 fn with_tool(scene: fn()) { scenarios.run(main, autostart: false, scene) }
 
@@ -143,5 +143,49 @@ test "one proof makes the exit code 3, and the panel that was given up on is sti
       == `balloons: proved impossible: "huge" can't be placed without leaving the panel`
     write_file("report", solved.stdout)
     expect run_command("check page report").exit_code == 3
+  })
+}
+
+test "a search that gives up suggests joins, and the page is solved once they're made"
+    with scenarios {
+  set_time_limit(120s)
+  with_tool(() => {
+    (border, face) = (rectangle(0, 0, 300, 480), rectangle(110, 360, 190, 450))
+    turns = [1, 2, 3].map(turn => speech("s{turn}", turn, (160, 48), (150, 420)))
+    write_file("page", page_text([panel(border, turns)], [face]))
+    failed = run_command("solve page")
+    expect failed.exit_code == 4 and not failed.stdout.contains("joined")
+    expect failed.stderr.lines() is [_, advice]
+      and advice.ends_with(`Try "joined": true, to join "s2" to "s1", "s3" to "s2"`)
+
+    write_file(
+      "chained",
+      page_text([panel(border, [turns[0], joined(turns[1]), joined(turns[2])])], [face]),
+    )
+    solved = run_command("solve chained")
+    expect (solved.exit_code, solved.stderr) == (0, "")
+    write_file("report", solved.stdout)
+    expect run_command("check chained report").exit_code == 0
+    expect run_command("check page report").exit_code == 1
+  })
+}
+
+test "a join past a reply, or into another panel, exits with 2 and names the speech"
+    with scenarios {
+  with_tool(() => {
+    greeting = speech("greeting", 1, (92, 42), (300, 300))
+    reply = speech("reply", 2, (92, 42), (500, 300))
+    afterthought = joined(speech("afterthought", 3, (92, 42), (300, 300)))
+    panels: List<Text> = each(
+      [panel(rectangle(0, 0, 600, 400), [greeting, afterthought, reply])],
+      [
+        panel(rectangle(0, 0, 290, 400), [greeting]),
+        panel(rectangle(310, 0, 600, 400), [afterthought]),
+      ],
+    )
+    write_file("page", page_text(panels))
+    refused = run_command("solve page")
+    expect (refused.exit_code, refused.stdout) == (2, "")
+    expect refused.stderr.starts_with(`balloons: invalid page: "afterthought" is joined to `)
   })
 }

@@ -1,7 +1,7 @@
 // The JSON file that `solve` writes, and that the other commands read.
 import json { Json }
 import ./impossibility { Step }
-import ./page { Page }
+import ./page { Page, can_join }
 import ./rules { Balloon }
 
 pub type Report = solved(Layout) | unsolved(Unsolved)
@@ -69,6 +69,31 @@ pub fn Impossible.holds_for(self, page: Page) -> Bool {
 
 pub fn Unsolved.says_impossible(self) -> Bool {
   @problems.any(problem => problem is :impossible(_))
+}
+
+// A line for each panel that the search gave up on, if it has speeches that could still be joined.
+pub fn Unsolved.suggestions(self, page: Page) -> List<Text> {
+  failed = page.speeches
+    .filter(
+      speech => @problems.any(
+        problem => problem is :gave_up(gave_up) and gave_up.balloons.has(speech.id)
+      )
+    )
+    .map(speech => speech.panel.number)
+  var joins = Map<Size, List<Text>>()
+  for index, speech in page.speeches {
+    if failed.has(speech.panel.number) and not speech.joined and can_join(page.speeches, index) {
+      joins.get_or_insert(speech.panel.number, [])
+        .push("{speech.name()} to {page.speeches[index - 1].name()}")
+    }
+  }
+
+  joins.map(
+    (
+      _,
+      pairs,
+    ) => "a speaker's turns in a row can share one tail. Try \"joined\": true, to join {pairs.join(", ")}"
+  )
 }
 
 pub fn Problem.describe(self) -> Text {

@@ -1,4 +1,5 @@
 import ./geometry { Point }
+import ./samples { joined, page_of, panel, rectangle, speech }
 
 test "a verdict names its balloons, and the rules that its proof rests on" {
   witness = Point(0, 0)
@@ -18,4 +19,25 @@ test "a verdict names its balloons, and the rules that its proof rests on" {
 
 test "a report can't be unsolved for no reason" {
   expect Report.parse(`{"status":"unsolved","problems":[]}`) fails
+}
+
+fn said(id: Str, turn: Int, speaker: Int) -> Text { speech(id, turn, (9, 9), (speaker, 0)) }
+fn gave_up_on(ids: [Text]) -> Problem { :gave_up(GaveUp { balloons: ids, faults: [] }) }
+
+test "joins are suggested just where they're allowed and missing, in panels that were given up on" {
+  border = rectangle(0, 0, 99, 99)
+  page = page_of([
+    panel(border, [said("a", 1, 1), joined(said("b", 2, 1)), said("c", 3, 1), said("d", 4, 2)]),
+    panel(border, [said("e", 5, 2), said("f", 6, 1), said("g", 7, 2)]),
+    panel(border, [said("h", 8, 1), said("i", 9, 1)]),
+  ])
+  (problems, pairs): (List<Problem>, List<Text>) = each(
+    ([gave_up_on(["d"])], [`"c" to "b"`]),
+    ([gave_up_on(["e", "g"])], []),
+    ([gave_up_on(["a", "b", "h"])], [`"c" to "b"`, `"i" to "h"`]),
+    ([:impossible(Impossible { balloons: ["c"], proof: [] }), gave_up_on(["i"])], [`"i" to "h"`]),
+  )
+
+  advice = `a speaker's turns in a row can share one tail. Try "joined": true, to join `
+  expect Unsolved { problems }.suggestions(page) == pairs.map(pair => advice + pair)
 }
