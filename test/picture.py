@@ -47,15 +47,19 @@ def check_link(clip, group, link, ellipses):
 
     def nearby(point, distance):
         ring = [on_ellipse(point, distance, distance, step / 16) for step in range(16)]
-        return [any(fills(shape, other) for shape in clip) for other in ring]
+        # The gap between two ellipses may be too fine to hit, so a jump from one to another is a miss.
+        own = [rim for rim in rims if fills(rim, point)]
+        shapes = (own or rims) + clip.findall("{*}polygon")
+        return [any(fills(shape, other) for shape in shapes) for other in ring]
 
+    rims = clip.findall("{*}ellipse")
     p, q, s, r = link
     samples = []
     for step in range(41):
         left, right = mix(p, r, step / 40), mix(q, s, step / 40)
         middle = mix(left, right, 0.5)
         samples += [mix(left, right, 0.001), middle, mix(left, right, 0.999)]
-        if not any(fills(rim, middle) for rim in clip.findall("{*}ellipse")):
+        if not any(fills(rim, middle) for rim in rims):
             assert color_at(group, middle) == "white", (link, middle)
     for e in ellipses:
         samples += [on_ellipse(e["center"], e["rx"] - 0.01, e["ry"] - 0.01, step / 90) for step in range(90)]
