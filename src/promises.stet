@@ -3,12 +3,23 @@
 // `rules.is_valid` shares helpers with the code that checks it, such as `Tail.shape`,
 // `Outline.edge` and `reads_before`. These lemmas start again from the numbers in the files, so
 // that a slip in one of those helpers, or a rule that's dropped, leaves a lemma unproved.
-import ./geometry { Point, Spot, Triangle }
+import ./geometry { Point, Quadrilateral, Spot, Triangle }
 import ./outline { Outline }
 import ./page { Page }
-import ./rules { Balloon, Tail, is_valid }
+import ./rules { Balloon, Link, Tail, is_valid }
 
 spec fn inks(balloon: Balloon, spot: Spot) -> Bool {
+  body_inks(balloon, spot) or link_inks(balloon, spot)
+}
+
+spec fn link_inks(balloon: Balloon, spot: Spot) -> Bool {
+  balloon.link is some(link)
+    and Quadrilateral { a: link.from[0], b: link.from[1], c: link.to[1], d: link.to[0] }.covers(
+      spot
+    )
+}
+
+spec fn body_inks(balloon: Balloon, spot: Spot) -> Bool {
   balloon.ellipse.covers(spot) or tail_inks(balloon, spot)
 }
 
@@ -42,7 +53,115 @@ pub proof fn nothing_leaves_its_panel(page: Page, layout: [Balloon], i: Size, sp
 
 pub proof fn no_two_speeches_touch(page: Page, layout: [Balloon], i: Size, j: Size, spot: Spot) {
   require is_valid(page, layout), i < layout.size, j < layout.size, i != j
-  claim not (inks(layout[i], spot) and inks(layout[j], spot))
+  claim not (body_inks(layout[i], spot) and body_inks(layout[j], spot))
+
+  parts_are_apart(page, layout, min(i, j), max(i, j), spot)
+}
+
+// This spells out `rules.are_compatible` for each pair of parts.
+proof fn parts_are_apart(page: Page, layout: [Balloon], i: Size, j: Size, spot: Spot) {
+  require is_valid(page, layout), i < j < layout.size
+  claim not (inks(layout[i], spot) and body_inks(layout[j], spot))
+  claim if link_inks(layout[j], spot) {
+    not tail_inks(layout[i], spot)
+      and not link_inks(layout[i], spot)
+      and (i + 1 == j or not layout[i].ellipse.covers(spot))
+  }
+
+  (earlier, later) = (layout[i], layout[j])
+  prove rules.are_compatible(page, page.speeches[i], earlier, page.speeches[j], later, i + 1 == j)
+  prove later.avoids(:ellipse, earlier, :ellipse)
+    and later.avoids(:ellipse, earlier, :tail)
+    and later.avoids(:ellipse, earlier, :link)
+  prove later.avoids(:tail, earlier, :ellipse)
+    and later.avoids(:tail, earlier, :tail)
+    and later.avoids(:tail, earlier, :link)
+  prove (i + 1 == j or later.avoids(:link, earlier, :ellipse))
+    and later.avoids(:link, earlier, :tail)
+    and later.avoids(:link, earlier, :link)
+}
+
+// Here `j` may be the link's own balloon.
+pub proof fn links_touch_only_their_ellipses(
+  page: Page,
+  layout: [Balloon],
+  i: Size,
+  j: Size,
+  spot: Spot,
+) {
+  require is_valid(page, layout), i < layout.size, j < layout.size, link_inks(layout[i], spot)
+  claim not tail_inks(layout[j], spot)
+  claim if link_inks(layout[j], spot) { j == i }
+  claim if layout[j].ellipse.covers(spot) { j == i or j == i - 1 }
+
+  if i != j { parts_are_apart(page, layout, min(i, j), max(i, j), spot) }
+}
+
+pub proof fn links_are_where_the_page_asks(page: Page, layout: [Balloon], i: Size) {
+  require is_valid(page, layout), i < layout.size
+  claim (layout[i].link is not none) == page.speeches[i].joined
+}
+
+// A link meets two ellipses of one speaker, and nobody has a turn between them.
+pub proof fn links_join_turns_in_a_row(page: Page, layout: [Balloon], i: Size, link: Link) {
+  require is_valid(page, layout), i < layout.size, layout[i].link == link
+  claim i > 0 and page.speeches[i - 1].speaker == page.speeches[i].speaker
+  claim every other in page.speeches {
+    not (page.speeches[i - 1].turn < other.turn < page.speeches[i].turn)
+  }
+
+  claim link_inks(layout[i], link.from[0].spot())
+    and layout[i - 1].ellipse.covers(link.from[0].spot())
+  claim link_inks(layout[i], link.to[0].spot()) and layout[i].ellipse.covers(link.to[0].spot())
+
+  prove link.corners()
+    .blends_to(geometry.FourWeights { a: 1, b: 0, c: 0, d: 0 }, link.from[0].spot())
+  prove link.corners().blends_to(geometry.FourWeights { a: 0, b: 0, c: 0, d: 1 }, link.to[0].spot())
+}
+
+// A reader can get from one balloon to the other along links.
+spec fn links_lead(layout: [Balloon], i: Int, j: Int) -> Bool {
+  every k in 0..layout.size {
+    if i < k <= j or j < k <= i { layout[k].link is not none }
+  }
+}
+
+spec fn is_only_tail_in_reach(layout: [Balloon], i: Int, j: Int) -> Bool {
+  every k in 0..layout.size {
+    (links_lead(layout, i, k) and layout[k].tail is not none) == (k == j)
+  }
+}
+
+// `tails_point_at_speakers` then says where that tail points.
+pub proof fn links_lead_to_one_tail(page: Page, layout: [Balloon], i: Size) {
+  require is_valid(page, layout), i < layout.size
+  claim any j in 0..layout.size {
+    is_only_tail_in_reach(layout, i, j) and page.speeches[j].speaker == page.speeches[i].speaker
+  }
+
+  decreases i
+
+  if page.speeches[i].joined {
+    links_lead_to_one_tail(page, layout, i - 1)
+    prove every k in 0..layout.size { links_lead(layout, i, k) == links_lead(layout, i - 1, k) }
+  } else {
+    prove every k in 0..layout.size { links_lead(layout, i, k) == page.are_chained(i, k) }
+    prove every j in 0..layout.size {
+      if rules.has_the_tail(page, layout, i, j) {
+        is_only_tail_in_reach(layout, i, j) and page.speeches[j].speaker == page.speeches[i].speaker
+      }
+    } by {
+      chains_have_one_speaker(page, i, j)
+    }
+  }
+}
+
+proof fn chains_have_one_speaker(page: Page, i: Int, j: Int) {
+  require i <= j, page.are_chained(i, j)
+  claim page.speeches[i].speaker == page.speeches[j].speaker
+  decreases j
+
+  if i < j { chains_have_one_speaker(page, i, j - 1) }
 }
 
 // This goes by the turns, and not by the order of the lists.

@@ -139,11 +139,17 @@ fn tail_count_fault(page: Page, layout: [Balloon], first: Size) -> Fault? {
   chain = page.chain_of(first)
   var bearer: Size? = none
   for index in chain.start..chain.end {
+    invariant if bearer is some(found) { chain.start <= found < index }
+    invariant every other in chain.start..index {
+      (layout[other].tail is not none) == (bearer == other)
+    }
+
     if layout[index].tail is none { continue }
     if bearer is some(earlier) { return :flawed(index, :second_tail(earlier)) }
     bearer = index
   }
 
+  prove if bearer is some(only) { rules.has_the_tail(page, layout, first, only) }
   if bearer is none { :flawed(first, :no_tail) } else { none }
 }
 
