@@ -70,15 +70,6 @@ proof fn parts_are_apart(page: Page, layout: [Balloon], i: Size, j: Size, spot: 
 
   (earlier, later) = (layout[i], layout[j])
   prove rules.are_compatible(page, page.speeches[i], earlier, page.speeches[j], later, i + 1 == j)
-  prove later.avoids(:ellipse, earlier, :ellipse)
-    and later.avoids(:ellipse, earlier, :tail)
-    and later.avoids(:ellipse, earlier, :link)
-  prove later.avoids(:tail, earlier, :ellipse)
-    and later.avoids(:tail, earlier, :tail)
-    and later.avoids(:tail, earlier, :link)
-  prove (i + 1 == j or later.avoids(:link, earlier, :ellipse))
-    and later.avoids(:link, earlier, :tail)
-    and later.avoids(:link, earlier, :link)
 }
 
 // Here `j` may be the link's own balloon.
@@ -143,7 +134,6 @@ pub proof fn links_lead_to_one_tail(page: Page, layout: [Balloon], i: Size) {
 
   if page.speeches[i].joined {
     links_lead_to_one_tail(page, layout, i - 1)
-    prove every k in 0..layout.size { links_lead(layout, i, k) == links_lead(layout, i - 1, k) }
   } else {
     prove every k in 0..layout.size { links_lead(layout, i, k) == page.are_chained(i, k) }
     prove every j in 0..layout.size {
