@@ -1,5 +1,3 @@
-import arrays
-
 type Small = Int where -8 <= it <= 8
 type SmallRadius = Int where 1 <= it <= 6
 
@@ -48,7 +46,7 @@ fn straddles(from: Point, to: Point, left: Point, right: Point) -> Bool {
 }
 
 test "a quadrilateral is convex just when its diagonals cross" (corners: [(Small, Small); 4]) {
-  [a, b, c, d] = arrays.map(corners, ((x, y)) => Point(x, y))
+  [a, b, c, d] = corners.map(((x, y)) => Point(x, y)) else panic("there are four corners")
   expect Quadrilateral { a, b, c, d }.is_convex()
     == (straddles(a, c, b, d) and straddles(b, d, a, c))
 }
