@@ -1,5 +1,6 @@
 """Reads back what `draw` printed."""
 import math
+from functools import cache
 from xml.etree import ElementTree
 
 from audit import edges, encloses
@@ -45,12 +46,12 @@ def check_picture(page, report, svg):
 def check_link(clip, group, link, ellipses):
     """The link is white down its middle and where it crosses each rim, and the chain's edge is black."""
 
-    def nearby(point, distance):
+    def is_surrounded(point, distance):
         ring = [on_ellipse(point, distance, distance, step / 16) for step in range(16)]
         # The gap between two ellipses may be too fine to hit, so a jump from one to another is a miss.
         own = [rim for rim in rims if fills(rim, point)]
         shapes = (own or rims) + clip.findall("{*}polygon")
-        return [any(fills(shape, other) for shape in shapes) for other in ring]
+        return all(any(fills(shape, other) for shape in shapes) for other in ring)
 
     rims = clip.findall("{*}ellipse")
     p, q, s, r = link
@@ -67,10 +68,10 @@ def check_link(clip, group, link, ellipses):
         samples += [point for point in ring if distance_to(link, point) < 10]
     for point in samples:
         if color_at(group, point) == "white":
-            assert all(nearby(point, 0.02)), ("the outline is broken", link, point)
+            assert is_surrounded(point, 0.02), ("the outline is broken", link, point)
         elif min(distance_to([p, r], point), distance_to([q, s], point)) > 1:
             # That leaves out the sides' own lines, which run on to a point where they meet a rim's.
-            assert not all(nearby(point, 1.2) + nearby(point, 3)), ("a line is inside", link, point)
+            assert not (is_surrounded(point, 1.2) and is_surrounded(point, 3)), ("a line is inside", link, point)
 
 
 def mix(a, b, share):
@@ -89,6 +90,7 @@ def distance_to(outline, point):
     return min(to_edge(a, b) for a, b in edges(outline))
 
 
+@cache
 def corners_of(polygon):
     return [list(map(float, pair.split(","))) for pair in polygon.get("points").split()]
 
