@@ -1,7 +1,7 @@
 # Notes
 
 ## Open questions about the spec
-None.
+- **Where does a thick outline get its room?** Outside the ellipse it could cover a face, and inside it would cover the words. So we grow each radius by `outline_width` − 1, which leaves the white inside as it was. A block of 92 by 42 has radii of 71 and 36, and at a width of 8 they're 78 and 43. So a page has to be solved again when its `outline_width` changes, and a tight panel may become impossible. The alternative is to let the outline use up the padding first.
 
 ## Rules that must always hold
 1. Nothing covers or even grazes a protected face: no balloon, tail or link.
@@ -13,10 +13,12 @@ None.
 7. No link touches anything but its two ellipses.
 8. I'm never told that a page is impossible when it has a layout, with chains or without, or that some balloons are when they could be placed alone.
 9. The check never accepts a layout that breaks these rules, whatever evidence comes with it.
+10. Every ellipse has an outline as thick as `outline_width`, in a tight panel as in a roomy one. The outline is part of the balloon in the rules above, and a thicker one takes no room from the text or its padding.
+11. A page that leaves `outline_width` out, or sets it to 1, gets the same report and drawing as before there was such a style, and its old reports still verify.
 
 ## Other rules
 - A tail aims at its speaker, and stops short of their face.
-- Each block of text has one ellipse, in the block's own proportions, and "impossible" is about those ellipses.
+- Each block of text has one ellipse, in the block's own proportions but for its outline, and "impossible" is about those ellipses.
 - Centers are whole, and "impossible" is about whole centers.
 - Panels are read as they're listed, wherever they are on the page.
 - A page always gets the same report. The search's effort is counted in steps, and not in time.
@@ -31,4 +33,5 @@ None.
 - Messages number the faces from 1, in the file's order.
 - `draw` refuses a layout that `check` would reject, and shows a speech's id if it has no text.
 - `draw` fills panels and faces translucently, so that none hides another.
-- `draw` shows a chain as one white shape, with no line across a link's ends and no link over any words. It clips the outline and words to the chain's ellipses, tail and links, so the outline lies inside their edge. A link that's under 3 units wide gets a finer outline, so that it stays white.
+- `draw` shows a chain as one white shape, with no line across a link's ends and no link over any words. It clips the outline and words to the chain's ellipses, tail and links, so the outline lies inside their edge.
+- The sides of tails and links get a line of `outline_width` too. A tail is solid black where it's too narrow for any white, and the search doesn't widen it for that. A link that's under three times `outline_width` wide gets a finer line, so that a third of it stays white.
