@@ -30,6 +30,7 @@ A joined speech has to follow one in the same panel, with the same `speaker`, or
 | `spacing` | 8 | The clear space that the search would like around a balloon |
 | `tail_width` | 16 | The most that a tail's base, or an end of a link, may measure. At least 4 |
 | `tail_gap` | 12 | The most that a tail may stop short by. At least 4 |
+| `outline_width` | 1 | How thick `draw` makes each balloon's outline, from 1 to 100. It lies inside the balloon's shapes, and the ellipses grow to make room for it |
 
 The defaults suit a page about 1,000 units wide.
 
@@ -52,7 +53,7 @@ A balloon's shapes are its ellipse, and any tail or link. If it has no `tail` or
 
 There's one balloon for each speech, in speaking order. To verify it, test these for each:
 
-1. **Size.** `rx` is ⌊(width + 2·padding) / √2⌋ + 1, or 4 if that's more, and `ry` likewise.
+1. **Size.** `rx` is ⌊(width + 2·padding) / √2⌋ + 1, or 4 if that's more, and then `outline_width` − 1 is added. `ry` is the same for the height.
 2. **Clearance.** A shape's obstacles are the edges of its panel, the edges of every face, and every earlier speech's shapes. A link's also include its own balloon's tail, and leave out the ellipse that it comes from. For each obstacle, the shape's evidence has a line with ax + by < c on all of the shape, and ax + by > c on all of the obstacle. For an edge, a tail or a link, test the corners. An ellipse is all on its center's side if (ax + by − c)² > (a·rx)² + (b·ry)² at the center.
 3. **Side.** The center, a tail's tip and a link's first corner are inside the panel, and outside every face. Since the shapes meet no edge, so is the rest of them.
 4. **Order.** For every earlier balloon in the panel, this one's top is at or below that one's bottom, or else its top is no higher than that one's and its center is further along in the reading direction.

@@ -56,9 +56,10 @@ fn figure(number: Int, speeches: [Speech], chain: [Balloon]) -> Html {
   var insides = List<Html>(), words = List<Html>()
   for index, balloon in chain {
     Ellipse { center, rx, ry } = balloon.ellipse
+    line = speeches[index].outline_width
     rims.push("<ellipse cx='{center.x}' cy='{center.y}' rx='{rx}' ry='{ry}'/>")
     insides.push(
-      "<ellipse cx='{center.x}' cy='{center.y}' rx='{rx - 1}' ry='{ry - 1}' fill='white'/>\n"
+      "<ellipse cx='{center.x}' cy='{center.y}' rx='{rx - line}' ry='{ry - line}' fill='white'/>\n"
     )
     words.append(lettering(speeches[index], center))
 

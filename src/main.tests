@@ -1,6 +1,6 @@
 // These tests run the real main on a simulated machine.
 import server/scenarios { CommandResult, run_command, write_file }
-import ./samples { joined, page_text, panel, rectangle, speech }
+import ./samples { joined, page_text, panel, rectangle, speech, with_outline }
 
 fn with_tool(scene: fn()) { scenarios.run(main, autostart: false, scene) }
 
@@ -187,5 +187,72 @@ test "a join past a reply, or into another panel, exits with 2 and names the spe
     refused = run_command("solve page")
     expect (refused.exit_code, refused.stdout) == (2, "")
     expect refused.stderr.starts_with(`balloons: invalid page: "afterthought" is joined to `)
+  })
+}
+
+test "an outline_width that isn't a whole number from 1 to 100 exits with 2" with scenarios {
+  with_tool(() => {
+    write_file("report", report_by_hand())
+    for width in ["0", "-1", "101", "2.5", `"3"`, "null", "true", "99999999999999999999"] {
+      write_file("page", with_outline(monologue(), width))
+      for command in ["solve page", "check page report", "draw page report"] {
+        refused = run_command(command)
+        expect (refused.exit_code, refused.stdout) == (2, "")
+        expect refused.stderr.contains("outline_width")
+      }
+    }
+  })
+}
+
+test "a speech can't have an outline_width of its own" with scenarios {
+  with_tool(() => {
+    write_file("page", monologue().replace(`"turn"`, `"outline_width":3,"turn"`))
+    refused = run_command("solve page")
+    expect (refused.exit_code, refused.stdout) == (2, "")
+    expect refused.stderr.contains("speeches[0]") and refused.stderr.contains("isn't allowed here")
+  })
+}
+
+test "an outline_width of 1 changes nothing, and a thicker one needs a layout of its own"
+    with scenarios {
+  with_tool(() => {
+    write_file("page", monologue())
+    write_file("thin", with_outline(monologue(), "1"))
+    write_file("thick", with_outline(monologue(), "2"))
+    write_file("report", report_by_hand())
+    expect run_command("solve thin") == run_command("solve page")
+    expect run_command("check thin report").exit_code == 0
+    expect run_command("draw thin report") == run_command("draw page report")
+    expect run_command("check thick report").exit_code == 1
+    expect run_command("draw thick report").exit_code == 1
+  })
+}
+
+test "a verdict that needs no ellipse to fit holds at any outline_width" with scenarios {
+  with_tool(() => {
+    border = rectangle(0, 0, 600, 400)
+    write_file("silent", with_outline(page_text([panel(border, [])]), "100"))
+    write_file("empty", `{"status":"solved","balloons":[]}`)
+    expect run_command("check silent empty")
+      == CommandResult { stdout: "verified: 0 balloons, and every rule holds\n" }
+
+    wide = page_text([panel(border, [speech("a", 1, (900, 42), (300, 200))])])
+    write_file("wide", with_outline(wide, "3"))
+    write_file("proof", "\{\"status\":\"unsolved\",\"problems\":[{no_room_for("a")}]}")
+    expect run_command("check wide proof")
+      == CommandResult { exit_code: 3, stdout: "verified: the page has no layout\n" }
+  })
+}
+
+test "a tight panel gets the whole outline, or no layout" with scenarios {
+  with_tool(() => {
+    tight = page_text([panel(rectangle(0, 0, 158, 88), [speech("a", 1, (92, 42), (157, 87))])])
+    write_file("page", with_outline(tight, "8"))
+    write_file("report", run_command("solve page").stdout)
+    picture = run_command("draw page report").stdout
+    expect picture.contains("<ellipse cx='79' cy='44' rx='78' ry='43'/>")
+    expect picture.contains("<ellipse cx='79' cy='44' rx='70' ry='35' fill='white'/>")
+    write_file("thicker", with_outline(tight, "9"))
+    expect run_command("solve thicker").exit_code == 3
   })
 }

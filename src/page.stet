@@ -10,12 +10,15 @@ pub type Margin = Int where 0 <= it <= geometry.max_coordinate
 pub const min_detail = 4
 pub type Detail = Int where min_detail <= it <= geometry.max_coordinate
 
+pub type OutlineWidth = Int where 1 <= it <= 100
+
 // The defaults suit a page that's about 1,000 units wide.
 pub data Style {
-  padding: Margin = 4,      // Added to each side of a block of text.
-  spacing: Margin = 8,      // The clear space that the search would like around a balloon.
+  padding: Margin = 4,  // Added to each side of a block of text.
+  spacing: Margin = 8,  // The clear space that the search would like around a balloon.
   tail_width: Detail = 16,  // The most that a tail's base, or an end of a link, may measure.
-  tail_gap: Detail = 12,    // The most that a tail may stop short by.
+  tail_gap: Detail = 12,  // The most that a tail may stop short by.
+  outline_width: OutlineWidth = 1,  // How thick each balloon's outline is.
 }
 
 Direction is Json
@@ -34,17 +37,20 @@ pub data Speech {
   width: Length,
   height: Length,
   padding: Margin,
+  outline_width: OutlineWidth,
   rx: Radius,
   ry: Radius,
-} where is_snug(rx, width, padding) and is_snug(ry, height, padding)
+} where is_snug(rx, width, padding, outline_width) and is_snug(ry, height, padding, outline_width)
 
 // The radius is the least that's above the padded side over √2, or `min_detail` if that's more.
-// With less the text would spill out, and with more a page could wrongly be called impossible.
-pub fn is_snug(radius: Radius, side: Length, padding: Margin) -> Bool {
+// An outline lies inside the ellipse, so each unit of it after the first adds one. With less the
+// text would spill out or be covered, and with more a page could wrongly be called impossible.
+pub fn is_snug(radius: Radius, side: Length, padding: Margin, outline_width: OutlineWidth) -> Bool {
   padded = side + 2 * padding
-  radius >= min_detail
-    and padded * padded < 2 * radius * radius
-    and (radius == min_detail or 2 * (radius - 1) * (radius - 1) <= padded * padded)
+  bare = radius - (outline_width - 1)
+  bare >= min_detail
+    and padded * padded < 2 * bare * bare
+    and (bare == min_detail or 2 * (bare - 1) * (bare - 1) <= padded * padded)
 }
 
 // Faces belong to the page, since one may break out of its panel.
@@ -92,12 +98,13 @@ pub fn Page.chain_of(self, index: Size) -> Run {
 // How messages refer to the speech.
 pub fn Speech.name(self) -> Text { json.quote(@id) }
 
-// The ellipse of least area around a block has radii of its sides over √2. This rounds that up.
-pub fn radius_for(side: Length, padding: Margin) -> Radius {
-  claim is_snug(result, side, padding)
+// The ellipse of least area around a block has radii of its sides over √2. This rounds that up,
+// and makes room for the outline.
+pub fn radius_for(side: Length, padding: Margin, outline_width: OutlineWidth) -> Radius {
+  claim is_snug(result, side, padding, outline_width)
 
   padded = side + 2 * padding
-  max((padded * padded / 2).isqrt() + 1, min_detail)
+  max((padded * padded / 2).isqrt() + 1, min_detail) + outline_width - 1
 }
 
 // The ellipse covers every spot of the speech's block of text and of the padding around it, when

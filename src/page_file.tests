@@ -1,4 +1,4 @@
-import ./samples { joined, page_of, page_text, panel, rectangle, speech }
+import ./samples { joined, page_of, page_text, panel, rectangle, speech, with_outline }
 
 fn square_panel(speeches: [Text]) -> Text { panel(rectangle(0, 0, 300, 300), speeches) }
 fn said(id: Str, turn: Int) -> Text { speech(id, turn, (92, 42), (50, 50)) }
@@ -23,8 +23,16 @@ test "the page's own padding goes on both sides of the text" {
 }
 
 test "a radius is the least that will do" (side: Length, padding: page.Margin) {
-  radius = radius_for(side, padding)
+  radius = radius_for(side, padding, 1)
   expect radius == page.min_detail or 2 * (radius - 1).pow(2) < (side + 2 * padding).pow(2)
+}
+
+test "a thicker outline makes the ellipse larger, and leaves the same room inside it" {
+  (size, inside) = each(((92, 42), (70, 35)), ((1, 1), (6, 6)))
+  width = each(1, 2, 8, 100)
+  source = page_text([square_panel([speech("a", 1, size, (50, 50))])])
+  fitted_speech = parse(with_outline(source, "{width}")).speeches[0]
+  expect (fitted_speech.rx - width, fitted_speech.ry - width) == inside
 }
 
 test "a conversation with no clear order is refused" {
@@ -72,7 +80,8 @@ test "a page is accepted just when its conversation has a clear order" (script: 
 test "a field that's left out has its documented default" {
   read_page = parse("\{\"faces\":[],\"panels\":[{square_panel([said("a", 1)])}]}")
   expect read_page.direction == :left_to_right
-  expect read_page.style == Style { padding: 4, spacing: 8, tail_width: 16, tail_gap: 12 }
+  expect read_page.style
+    == Style { padding: 4, spacing: 8, tail_width: 16, tail_gap: 12, outline_width: 1 }
   expect read_page.speeches[0].text == "a"
   expect not read_page.speeches[0].joined
 }

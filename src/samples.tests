@@ -29,3 +29,7 @@ pub fn page_text(panels: [Text], faces: [Text] = [], direction: Str = "left_to_r
 pub fn page_of(panels: [Text], faces: [Text] = [], direction: Str = "left_to_right") -> Page {
   page_file.parse(page_text(panels, faces, direction))
 }
+
+pub fn with_outline(source: Str, width: Str) -> Text {
+  source.replace(`"faces"`, "\"style\":\{\"outline_width\":{width}},\"faces\"")
+}

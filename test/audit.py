@@ -7,7 +7,7 @@ import sys
 from fractions import Fraction
 from math import isqrt
 
-DEFAULT_STYLE = {"padding": 4, "tail_width": 16, "tail_gap": 12}
+DEFAULT_STYLE = {"padding": 4, "tail_width": 16, "tail_gap": 12, "outline_width": 1}
 
 
 def need(condition, what):
@@ -71,7 +71,7 @@ def is_in_order(page, first, first_center, second, second_center):
 
 def speeches_of(page, style):
     def radius(side):
-        return max(isqrt((side + 2 * style["padding"]) ** 2 // 2) + 1, 4)
+        return max(isqrt((side + 2 * style["padding"]) ** 2 // 2) + 1, 4) + style["outline_width"] - 1
 
     speeches = [
         dict(speech, panel=panel["outline"], radii=(radius(speech["width"]), radius(speech["height"])))
