@@ -1,8 +1,9 @@
 // Draws a layout as an SVG picture, with the panels and faces as guides in a group of their own.
 import markup
 import unicode
-import ./gaps
+import ./gaps { Vector }
 import ./geometry { Bounds, Ellipse, Point, segment }
+import ./hollows
 import ./page { Page, Speech }
 import ./rules { Balloon, Link }
 
@@ -54,21 +55,25 @@ fn polygon(corners: [Point], fill: Str, stroke: Str) -> Html {
 fn figure(number: Int, speeches: [Speech], chain: [Balloon]) -> Html {
   var rims = List<Html>(), clips = List<Html>(), necks = List<Html>()
   var insides = List<Html>(), words = List<Html>()
+  line = speeches[0].outline_width
   for index, balloon in chain {
     Ellipse { center, rx, ry } = balloon.ellipse
-    line = speeches[index].outline_width
     rims.push("<ellipse cx='{center.x}' cy='{center.y}' rx='{rx}' ry='{ry}'/>")
     insides.push(
       "<ellipse cx='{center.x}' cy='{center.y}' rx='{rx - line}' ry='{ry - line}' fill='white'/>\n"
     )
     words.append(lettering(speeches[index], center))
 
-    // The tail is painted on to the center, which opens the rim, and the inner ellipse hides the
-    // rest.
+    // With the thinnest line, the tail is painted on to the center, which opens the rim, and the
+    // inner ellipse hides the rest. A thicker stroke would close up on its way through the rim.
     if balloon.tail is some(tail) {
       corners = "{pair(tail.base[0])} {pair(tail.tip)} {pair(tail.base[1])}"
       clips.push("<polygon points='{corners}'/>")
-      necks.push(outlined("{corners} {pair(center)}", 2.0))
+      if line == 1 {
+        necks.push(outlined("{corners} {pair(center)}", 2.0))
+      } else if hollows.of_tail(balloon.ellipse, tail, line) is some(hollow) {
+        necks.push(white(hollow))
+      }
     }
   }
 
@@ -76,13 +81,20 @@ fn figure(number: Int, speeches: [Speech], chain: [Balloon]) -> Html {
     link = balloon.link else continue
     geometry.Quadrilateral { a, b, c, d } = link.corners()
     clips.push("<polygon points='{[a, b, c, d].map(pair).join(" ")}'/>")
-    necks.push(painted_link(chain[index - 1].ellipse, balloon.ellipse, link))
+    (previous, own) = (chain[index - 1].ellipse, balloon.ellipse)
+    if line == 1 {
+      necks.push(painted_link(previous, own, link))
+    } else {
+      necks.push(white(hollows.of_link(previous, own, link, line)))
+    }
   }
 
+  // A thick line is what's left of the black shapes once their white is on.
+  black: [Html] = if line == 1 { [] } else { clips }
   title = speeches.map(speech => printable(speech.id)).join(", ")
   """
     <clipPath id='balloon-{number}'>{rims}{clips}</clipPath>
-    <g clip-path='url(#balloon-{number})'><title>{title}</title>{rims}
+    <g clip-path='url(#balloon-{number})'><title>{title}</title>{rims}{black}
     {necks}{insides}{words}</g>
 
     """
@@ -112,6 +124,11 @@ fn sunk(ellipse: Ellipse, point: Point) -> Point {
 
 fn outlined(corners: Str, stroke_width: F64) -> Html {
   "<polygon points='{corners}' fill='white' stroke='black' stroke-width='{stroke_width}' stroke-linejoin='round'/>\n"
+}
+
+fn white(corners: [Vector]) -> Html {
+  points = corners.map(corner => "{corner.x.to_fixed(2)},{corner.y.to_fixed(2)}")
+  "<polygon points='{points.join(" ")}' fill='white'/>\n"
 }
 
 // A stand-in for the letterer's own type, sized by a guess at the width of a letter. A wide

@@ -18,7 +18,7 @@ pub data Style {
   spacing: Margin = 8,  // The clear space that the search would like around a balloon.
   tail_width: Detail = 16,  // The most that a tail's base, or an end of a link, may measure.
   tail_gap: Detail = 12,  // The most that a tail may stop short by.
-  outline_width: OutlineWidth = 1,  // How thick each balloon's outline is.
+  outline_width: OutlineWidth = 1,  // How thick a balloon's outline is drawn.
 }
 
 Direction is Json

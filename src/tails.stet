@@ -58,7 +58,7 @@ fn Target.open_fraction(self, start: Vector, path: Vector) -> F64 {
   fraction
 }
 
-fn radii(ellipse: Ellipse) -> Vector { vec2(F64(ellipse.rx), F64(ellipse.ry)) }
+pub fn radii(ellipse: Ellipse) -> Vector { vec2(F64(ellipse.rx), F64(ellipse.ry)) }
 
 fn pointing(ellipse: Ellipse, direction: Vector, reach: F64, style: Style) -> Tail? {
   Tail {
@@ -111,7 +111,7 @@ fn radius_along(ellipse: Ellipse, direction: Vector) -> F64 {
 }
 
 // The distance to the rim from a point inside the ellipse, given by its offset from the center.
-fn to_rim(ellipse: Ellipse, offset: Vector, direction: Vector) -> F64 {
+pub fn to_rim(ellipse: Ellipse, offset: Vector, direction: Vector) -> F64 {
   start = offset.over(radii(ellipse))
   step = direction.over(radii(ellipse))
   discriminant = start.dot(step).powi(2) + step.length_squared() * (1.0 - start.length_squared())

@@ -1,0 +1,78 @@
+// The white inside a tail or a link that has a thick outline. Each is a polygon that runs on
+// through the rim's line to the white of its ellipse, so that no line crosses its way.
+import ./gaps { Vector, vector }
+import ./geometry { Ellipse, Point }
+import ./page { OutlineWidth }
+import ./rules { Link, Tail }
+import ./tails { radii, to_rim }
+
+// Returns none if the tail is too narrow to show any white.
+pub fn of_tail(ellipse: Ellipse, tail: Tail, line: OutlineWidth) -> List<Vector>? {
+  Tail { base: [p, q], tip } = tail
+  (at_p, at_q) = (share(line, p, q, tip), share(line, q, p, tip))
+  white = 1.0 - at_p - at_q
+  if white <= 0.0 { return none }
+
+  // The white is a smaller copy of the tail, and its sides go on spreading through the rim.
+  (left, right) = (vector(p).mix(vector(q), at_p), vector(q).mix(vector(p), at_q))
+  (left_side, right_side) = (vector(tip) - vector(p), vector(tip) - vector(q))
+  left_rim = left + left_side.scale(min(reach(ellipse, left, left_side), white))
+  right_rim = right + right_side.scale(min(reach(ellipse, right, right_side), white))
+  [
+    sunk(ellipse, line, left_rim, left_side),
+    left_rim,
+    left + left_side.scale(white),
+    right_rim,
+    sunk(ellipse, line, right_rim, right_side),
+  ]
+}
+
+pub fn of_link(previous: Ellipse, own: Ellipse, link: Link, line: OutlineWidth) -> List<Vector> {
+  Link { from: [p, q], to: [r, s] } = link
+  left = link_side(previous, own, line, inset(line, p, q, r), inset(line, r, s, p))
+  right = link_side(previous, own, line, inset(line, q, p, s), inset(line, s, r, q))
+  left + right.reversed()
+}
+
+// A link's corner, moved along its end to the inner edge of the side's line. That line takes at
+// most a third of the end, so that a third stays white.
+fn inset(line: OutlineWidth, corner: Point, across: Point, along: Point) -> Vector {
+  vector(corner).mix(vector(across), min(share(line, corner, across, along), 1.0 / 3.0))
+}
+
+// The side is cut off at the rims, since a link may run far into an ellipse. From there it follows
+// the line of the centers, since rounding can turn a short side a long way.
+fn link_side(
+  previous: Ellipse,
+  own: Ellipse,
+  line: OutlineWidth,
+  from: Vector,
+  to: Vector,
+) -> List<Vector> {
+  start = from.mix(to, reach(previous, from, to - from))
+  end = to.mix(from, reach(own, to, from - to))
+  heading = vector(own.center) - vector(previous.center)
+  [sunk(previous, line, start, heading), start, end, sunk(own, line, end, heading)]
+}
+
+// How much of the edge from `corner` to `across` is under a line on the side from `corner` to
+// `along`. The check has made sure that the three aren't in line.
+fn share(line: OutlineWidth, corner: Point, across: Point, along: Point) -> F64 {
+  side = vector(along) - vector(corner)
+  F64(line) * side.length() / F64(geometry.turn(corner, across, along).abs())
+}
+
+// How many such steps lead from a point of the ellipse to its rim.
+fn reach(ellipse: Ellipse, point: Vector, step: Vector) -> F64 {
+  to_rim(ellipse, point - vector(ellipse.center), step)
+}
+
+// Moves a point of the ellipse to the middle of its chord along `heading`, and then to the same
+// place in the white, which is the ellipse less its outline.
+fn sunk(ellipse: Ellipse, line: OutlineWidth, point: Vector, heading: Vector) -> Vector {
+  center = vector(ellipse.center)
+  start = (point - center).over(radii(ellipse))
+  step = heading.over(radii(ellipse))
+  middle = start - step.scale(start.dot(step) / step.length_squared())
+  center + middle.times(radii(ellipse).map(radius => radius - F64(line)))
+}
