@@ -6,14 +6,7 @@ from pathlib import Path
 from random import Random
 from statistics import mean
 
-from trials import scribble, speech, strip, tally, verdict_on
-
-
-def joined(page):
-    for panel in page["panels"]:
-        for previous, said in zip(panel["speeches"], panel["speeches"][1:]):
-            said["joined"] = said["speaker"] == previous["speaker"]
-    return page
+from trials import joined, scribble, speech, strip, tally, verdict_on
 
 
 def layout_of(page):

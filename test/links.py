@@ -1,14 +1,17 @@
 #!/usr/bin/env python3
 """Gives hand-made chains to the built program and to audit.py, and both have to judge them alike."""
 import json
+import math
 import os
 import subprocess
 from collections import Counter
+from heapq import heappop, heappush
 from pathlib import Path
 from random import Random
+from xml.etree import ElementTree
 
 from audit import audit
-from picture import check_picture
+from picture import check_picture, color_at
 
 
 def run(*arguments):
@@ -105,12 +108,13 @@ assert not judge(
 )
 
 # These are hard to draw. They end on the rims, cross all the words, skim the tops, and are very thin.
-for link in (
+HARD_LINKS = [
     [[170, 54], [170, 66], [230, 54], [230, 66]],
     [[30, 54], [30, 66], [370, 54], [370, 66]],
     [[100, 24], [100, 36], [300, 24], [300, 36]],
     [[166, 60], [166, 61], [234, 60], [234, 61]],
-):
+]
+for link in HARD_LINKS:
     assert judge(PAIR, A, balloon("b", 300, 60, TAIL, link)) == []
 
 # This link leaves a flat balloon far from its center.
@@ -128,3 +132,37 @@ def any_end(rng, center_x):
 links = [any_end(rng, 100) + any_end(rng, 300) for rng in map(Random, range(150))]
 passed = Counter(not judge(PAIR, A, balloon("b", 300, 60, TAIL, link)) for link in links)
 assert passed[True] >= 30 and passed[False] >= 30, passed
+
+
+def last_chain():
+    return ElementTree.fromstring(run("draw", "page.json", "report.json").stdout)[1][-1]
+
+
+def is_one_white_shape(group, start, end):
+    """Whether steps of one unit lead between the two points, all on white."""
+    seen, frontier = {start}, [(0, start)]
+    while frontier and end not in seen:
+        _, (x, y) = heappop(frontier)
+        for point in {(x + dx, y + dy) for dx in (-1, 0, 1) for dy in (-1, 0, 1)} - seen:
+            seen.add(point)
+            if color_at(group, point) == "white":
+                heappush(frontier, (math.dist(point, end), point))
+    return end in seen
+
+
+# A smaller block of text gets the same ellipse with a thick outline, so the hard links can be used again.
+for line, width, height in [(3, 89, 39), (12, 76, 26)]:
+    thick = page_of([said | {"width": width, "height": height} for said in SPEECHES], FACE)
+    thick["style"] = {"outline_width": line}
+    for link in [LINK, *HARD_LINKS[:3]]:
+        assert judge(thick, A, balloon("b", 300, 60, TAIL, link)) == []
+        group = last_chain()
+        assert is_one_white_shape(group, (100, 60), (300, 60)), link
+        assert [color_at(group, (29 + line + more, 60)) for more in (-0.05, 0.05)] == ["black", "white"], link
+    passed = Counter(not judge(thick, A, balloon("b", 300, 60, TAIL, link)) for link in links[:60])
+    assert passed[True] >= 10, passed
+
+thick = page_of([SPEECHES[0] | {"width": 254, "height": 1}, SPEECHES[1] | {"width": 89, "height": 7}], FACE)
+thick["style"] = {"outline_width": 3}
+assert judge(thick, balloon("a", 195, 18, rx=188, ry=9), low) == []
+assert is_one_white_shape(last_chain(), (195, 18), (300, 60))

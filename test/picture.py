@@ -3,7 +3,7 @@ import math
 from functools import cache
 from xml.etree import ElementTree
 
-from audit import edges, encloses
+from audit import edges, encloses, turn
 
 
 def check_picture(page, report, svg):
@@ -26,6 +26,7 @@ def check_picture(page, report, svg):
         if "link" not in balloon:
             chains.append([])
         chains[-1].append(balloon)
+    line = page.get("style", {}).get("outline_width", 1)
     assert tags(ink) == ["clipPath", "g"] * len(chains), page
     assert len({clip.get("id") for clip in ink[::2]}) == len(chains)
     for chain, clip, group in zip(chains, ink[::2], ink[1::2]):
@@ -39,6 +40,9 @@ def check_picture(page, report, svg):
         assert group.attrib == {"clip-path": f"url(#{clip.get('id')})"}
         words = group[tags(group).index("text") :]
         assert [word.text for word in words] == [balloon["id"] for balloon in chain], "the words go on last"
+        if line > 1:
+            check_thick_outline(clip, group, ellipses, tail, links, line)
+            continue
         for link, previous, own in zip(links, ellipses, ellipses[1:]):
             check_link(clip, group, link, [previous, own])
 
@@ -72,6 +76,49 @@ def check_link(clip, group, link, ellipses):
         elif min(distance_to([p, r], point), distance_to([q, s], point)) > 1:
             # That leaves out the sides' own lines, which run on to a point where they meet a rim's.
             assert not (is_surrounded(point, 1.2) and is_surrounded(point, 3)), ("a line is inside", link, point)
+
+
+def check_thick_outline(clip, group, ellipses, tail, links, line):
+    """Measures the line at each ellipse's four ends, and along the sides of the tail and links."""
+    rims, necks = clip.findall("{*}ellipse"), clip.findall("{*}polygon")
+    for e, rim in zip(ellipses, rims):
+        # A tail or a link opens the rim where it lies, and on the way from its end to the center.
+        ways = [corners_of(neck) for neck in necks]
+        ways += [[e["center"], a, b] for way in ways for a, b in edges(way) if fills(rim, a) and fills(rim, b)]
+        for quarter in range(4):
+            depths = [0.05, line / 2, line - 0.05, line + 0.05]
+            points = [on_ellipse(e["center"], e["rx"] - d, e["ry"] - d, quarter / 4) for d in depths]
+            colors = [color_at(group, point) for point in points]
+            is_open = any(encloses(way, point) for way in ways for point in points)
+            assert colors == ["black"] * 3 + ["white"] or is_open, ("the rim's line", e, quarter, colors)
+        for step in range(360):
+            point = on_ellipse(e["center"], e["rx"] - 0.01, e["ry"] - 0.01, step / 360)
+            is_in_neck = any(fills(neck, point) for neck in necks)
+            assert color_at(group, point) == "black" or is_in_neck, ("the outline is broken", e, point)
+
+    def check_across(left, right, sides, thinnest, thickest):
+        for step in range(1, 40):
+            point = mix(left, right, step / 40)
+            depth = min(distance_to_line(*side, point) for side in sides)
+            if not any(fills(rim, point) for rim in rims) and not thinnest - 0.05 <= depth <= thickest + 0.05:
+                assert color_at(group, point) == ("black" if depth < thinnest else "white"), (sides, point)
+
+    (p, q), tip = tail["base"], tail["tip"]
+    for step in range(20):
+        check_across(mix(p, tip, step / 20), mix(q, tip, step / 20), [(p, tip), (q, tip)], line, line)
+    for p, q, s, r in links:
+        widths = [distance_to_line(*corners) for corners in [(p, r, q), (p, r, s), (q, s, p), (q, s, r)]]
+        thinnest, thickest = min(line, min(widths) / 3), min(line, max(widths) / 3)
+        for step in range(21):
+            left, right = mix(p, r, step / 20), mix(q, s, step / 20)
+            check_across(left, right, [(p, r), (q, s)], thinnest, thickest)
+            third = [mix(left, right, share) for share in (0.35, 0.5, 0.65)]
+            if not any(fills(rim, point) for rim in rims for point in (left, *third, right)):
+                assert all(color_at(group, point) == "white" for point in third), (p, q, s, r)
+
+
+def distance_to_line(a, b, point):
+    return abs(turn(a, b, point)) / math.dist(a, b)
 
 
 def mix(a, b, share):

@@ -65,6 +65,13 @@ def strip(rng, panels, speeches, side, corners=10):
     return page
 
 
+def joined(page):
+    for panel in page["panels"]:
+        for previous, said in zip(panel["speeches"], panel["speeches"][1:]):
+            said["joined"] = said["speaker"] == previous["speaker"]
+    return page
+
+
 def scribble(rng, reach):
     """Outlines that cross themselves, overlap, repeat corners and run to the ends of the range."""
 

@@ -1,0 +1,83 @@
+#!/usr/bin/env python3
+"""Has the built program solve and draw pages with thick outlines, and measures what it drew."""
+import json
+import math
+from pathlib import Path
+from random import Random
+from xml.etree import ElementTree
+
+from picture import color_at, distance_to_line, mix, on_ellipse
+from trials import joined, run, scribble, speech, strip, tally, verdict_on
+
+
+def for_print(page, line, **style):
+    """The page at four times the size."""
+
+    def scaled(value):
+        return [scaled(item) for item in value] if isinstance(value, list) else 4 * value
+
+    speeches = [said for panel in page["panels"] for said in panel["speeches"]]
+    for entry in page["panels"] + page["faces"] + speeches:
+        entry |= {name: scaled(entry[name]) for name in ("outline", "width", "height", "speaker") if name in entry}
+    sizes = {"padding": 16, "spacing": 32, "tail_width": 64, "tail_gap": 48, "outline_width": line}
+    return page | {"style": sizes | style}
+
+
+def check_white(page):
+    """The padded text is on white, and white leads straight from each center into its tail and links."""
+    assert verdict_on(page) == "solved", page
+    line, padding = page["style"]["outline_width"], page["style"]["padding"]
+    speeches = [said for panel in page["panels"] for said in panel["speeches"]]
+    balloons = json.loads(Path("report.json").read_text())["balloons"]
+    groups = iter(ElementTree.fromstring(run("draw", "page.json", "report.json").stdout)[1][1::2])
+    for said, previous, balloon in zip(speeches, [None, *balloons], balloons):
+        center = balloon["ellipse"]["center"]
+        if "link" in balloon:
+            start, end = (mix(*corners, 0.5) for corners in balloon["link"].values())
+            ways = [(previous["ellipse"]["center"], start), (start, end), (end, center)]
+        else:
+            group, ways = next(groups), []
+        if "tail" in balloon:
+            base, tip = balloon["tail"]["base"], balloon["tail"]["tip"]
+            middle = mix(*base, 0.5)
+            if min(distance_to_line(corner, tip, middle) for corner in base) > line + 1:
+                ways.append((center, middle))
+        for way in ways:
+            assert all(color_at(group, mix(*way, step / 200)) == "white" for step in range(201)), (way, page)
+
+        # Even the thinnest line may take up to a unit from a corner of the padding.
+        radii = [(said[side] + 2 * padding) / math.sqrt(2) - 1 for side in ("width", "height")]
+        corners = [on_ellipse(center, *radii, eighth / 8) for eighth in (1, 3, 5, 7)]
+        assert all(color_at(group, corner) == "white" for corner in corners), (said, page)
+
+
+# A link is about 62 wide, so these lines are under a third of it, about a third, and well over.
+for seed, line in enumerate([2, 4, 8, 20, 21, 28, 50, 100]):
+    check_white(for_print(joined(strip(Random(seed), panels=1, speeches=4, side=700)), line))
+
+# With no spacing, a link's sides are so short that rounding turns them.
+for seed, line in enumerate([3, 12, 40]):
+    page = joined(strip(Random(seed), panels=1, speeches=4, side=700))
+    check_white(for_print(page, line, spacing=0, tail_width=16))
+
+# The line is far thicker than these blocks of text.
+for line in (5, 100):
+    sizes = [(1, 1), (400, 1), (1, 200)]
+    speeches = [speech(turn, *size, [1000, 1900]) for turn, size in enumerate(sizes)]
+    panel = {"outline": [[0, 0], [2000, 0], [2000, 2000], [0, 2000]], "speeches": speeches}
+    style = {"padding": 0, "tail_width": 300, "outline_width": line}
+    check_white(joined({"panels": [panel], "faces": [], "style": style}))
+
+# These panels are too tight for their style's tails, so the search falls back on narrower ones.
+tight = tally(6, lambda rng: for_print(strip(rng, panels=1, speeches=2, side=260), 12, tail_gap=4000))
+assert tight["solved"] >= 3, tight
+
+
+def thickened(rng, reach):
+    page = scribble(rng, reach)
+    return page | {"style": page["style"] | {"outline_width": rng.randint(2, 100)}}
+
+
+for reach in (400, 1_000_000):
+    odd = tally(8, lambda rng: thickened(rng, reach))
+    assert odd["solved"] and odd["impossible"], odd
