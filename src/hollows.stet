@@ -1,7 +1,7 @@
 // The white inside a tail or a link that has a thick outline. Each is a polygon that runs on
 // through the rim's line to the white of its ellipse, so that no line crosses its way.
 import ./gaps { Vector, vector }
-import ./geometry { Ellipse, Point }
+import ./geometry { Ellipse, Point, passes_between }
 import ./page { OutlineWidth }
 import ./rules { Link, Tail }
 import ./tails { radii, to_rim }
@@ -29,9 +29,24 @@ pub fn of_tail(ellipse: Ellipse, tail: Tail, line: OutlineWidth) -> List<Vector>
 
 pub fn of_link(previous: Ellipse, own: Ellipse, link: Link, line: OutlineWidth) -> List<Vector> {
   Link { from: [p, q], to: [r, s] } = link
-  left = link_side(previous, own, line, inset(line, p, q, r), inset(line, r, s, p))
-  right = link_side(previous, own, line, inset(line, q, p, s), inset(line, s, r, q))
+  heading = heading_of(previous.center, own.center, link)
+  left = link_side(previous, own, line, heading, inset(line, p, q, r), inset(line, r, s, p))
+  right = link_side(previous, own, line, heading, inset(line, q, p, s), inset(line, s, r, q))
   left + right.reversed()
+}
+
+// A side is cut off at the rims, since a link may run far into an ellipse.
+fn link_side(
+  previous: Ellipse,
+  own: Ellipse,
+  line: OutlineWidth,
+  heading: Vector,
+  from: Vector,
+  to: Vector,
+) -> List<Vector> {
+  start = from.mix(to, reach(previous, from, to - from))
+  end = to.mix(from, reach(own, to, from - to))
+  [sunk(previous, line, start, heading), start, end, sunk(own, line, end, heading)]
 }
 
 // A link's corner, moved along its end to the inner edge of the side's line. That line takes at
@@ -40,19 +55,13 @@ fn inset(line: OutlineWidth, corner: Point, across: Point, along: Point) -> Vect
   vector(corner).mix(vector(across), min(share(line, corner, across, along), 1.0 / 3.0))
 }
 
-// The side is cut off at the rims, since a link may run far into an ellipse. From there it follows
-// the line of the centers, since rounding can turn a short side a long way.
-fn link_side(
-  previous: Ellipse,
-  own: Ellipse,
-  line: OutlineWidth,
-  from: Vector,
-  to: Vector,
-) -> List<Vector> {
-  start = from.mix(to, reach(previous, from, to - from))
-  end = to.mix(from, reach(own, to, from - to))
-  heading = vector(own.center) - vector(previous.center)
-  [sunk(previous, line, start, heading), start, end, sunk(own, line, end, heading)]
+// Rounding can turn a short link a long way, so one that's on the line of the centers follows that.
+fn heading_of(from: Point, to: Point, link: Link) -> Vector {
+  if passes_between(from, to, link.from) and passes_between(from, to, link.to) {
+    return vector(to) - vector(from)
+  }
+
+  vector(link.to[0]) + vector(link.to[1]) - vector(link.from[0]) - vector(link.from[1])
 }
 
 // How much of the edge from `corner` to `across` is under a line on the side from `corner` to

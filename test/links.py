@@ -165,4 +165,5 @@ for line, width, height in [(3, 89, 39), (12, 76, 26)]:
 thick = page_of([SPEECHES[0] | {"width": 254, "height": 1}, SPEECHES[1] | {"width": 89, "height": 7}], FACE)
 thick["style"] = {"outline_width": 3}
 assert judge(thick, balloon("a", 195, 18, rx=188, ry=9), low) == []
-assert is_one_white_shape(last_chain(), (195, 18), (300, 60))
+group = last_chain()
+assert all(color_at(group, (x, y)) == "white" for x in (299, 301, 303) for y in range(18, 60))
