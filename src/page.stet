@@ -125,10 +125,14 @@ pub spec fn Speech.block_covers(self, center: Point, spot: Spot) -> Bool {
 
 pub fn Speech.ellipse_at(self, center: Point) -> Ellipse { Ellipse { center, rx: @rx, ry: @ry } }
 
+// The text fits without the room that a thick outline adds.
 pub proof fn text_fits(speech: Speech, ellipse: Ellipse) {
-  require ellipse.rx == speech.rx, ellipse.ry == speech.ry
+  require ellipse.rx > speech.rx - speech.outline_width
+  require ellipse.ry > speech.ry - speech.outline_width
   claim speech.fits_in(ellipse)
 
+  squares_grow(speech.rx - speech.outline_width + 1, ellipse.rx)
+  squares_grow(speech.ry - speech.outline_width + 1, ellipse.ry)
   prove every spot: Spot {
     if speech.block_covers(ellipse.center, spot) { ellipse.covers(spot) }
   } by {
@@ -136,17 +140,22 @@ pub proof fn text_fits(speech: Speech, ellipse: Ellipse) {
       spot.x - ellipse.center.x * spot.scale,
       spot.scale,
       speech.width + 2 * speech.padding,
-      speech.rx,
-      speech.ry,
+      ellipse.rx,
+      ellipse.ry,
     )
     takes_half(
       spot.y - ellipse.center.y * spot.scale,
       spot.scale,
       speech.height + 2 * speech.padding,
-      speech.ry,
-      speech.rx,
+      ellipse.ry,
+      ellipse.rx,
     )
   }
+}
+
+proof fn squares_grow(less: Int, more: Int) {
+  require 0 <= less <= more
+  claim square(less) <= square(more)
 }
 
 // Each axis takes up at most half of what the ellipse's equation allows.

@@ -3,9 +3,9 @@
 // `rules.is_valid` shares helpers with the code that checks it, such as `Tail.shape`,
 // `Outline.edge` and `reads_before`. These lemmas start again from the numbers in the files, so
 // that a slip in one of those helpers, or a rule that's dropped, leaves a lemma unproved.
-import ./geometry { Point, Quadrilateral, Spot, Triangle }
+import ./geometry { Ellipse, Point, Quadrilateral, Spot, Triangle }
 import ./outline { Outline }
-import ./page { Page }
+import ./page { Page, text_fits }
 import ./rules { Balloon, Link, Tail, is_valid }
 
 spec fn inks(balloon: Balloon, spot: Spot) -> Bool {
@@ -175,6 +175,21 @@ pub proof fn no_text_spills(page: Page, layout: [Balloon], i: Size, spot: Spot) 
   claim if page.speeches[i].block_covers(layout[i].ellipse.center, spot) {
     layout[i].ellipse.covers(spot)
   }
+}
+
+// Each ellipse has room for its whole outline, with white to spare. The text and padding are all in
+// that white, with one unit added to its radii, which is just as it is with the thinnest outline.
+pub proof fn outlines_leave_room_for_text(page: Page, layout: [Balloon], i: Size, spot: Spot) {
+  require is_valid(page, layout), i < layout.size
+
+  spec outer = layout[i].ellipse
+  spec line = page.speeches[i].outline_width
+  spec inner = Ellipse { ..outer, rx: outer.rx - line + 1, ry: outer.ry - line + 1 }
+
+  claim outer.rx > line and outer.ry > line
+  claim if page.speeches[i].block_covers(outer.center, spot) { inner.covers(spot) }
+
+  text_fits(page.speeches[i], inner)
 }
 
 spec fn is_in_line(spot: Spot, from: Point, to: Point) -> Bool {
