@@ -155,6 +155,7 @@ fn check_ids(speeches: [Speech]) {
       seen.has(id) == any i in 0..at { speeches[i].id == id }
     }
 
+    // The ids so far are all different.
     invariant every j in 0..at {
       every i in 0..j { speeches[i].id != speeches[j].id }
     }
