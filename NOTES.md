@@ -13,7 +13,7 @@
 7. No link touches anything but its two ellipses.
 8. I'm never told that a page is impossible when it has a layout, with chains or without, or that some balloons are when they could be placed alone.
 9. The check never accepts a layout that breaks these rules, whatever evidence comes with it.
-10. Every ellipse has an outline as thick as `outline_width`, in a tight panel as in a roomy one. The outline is part of the balloon in the rules above, and a thicker one takes no room from the text or its padding.
+10. Every ellipse has an outline as thick as `outline_width`, in a tight panel as in a roomy one. The outline is part of the balloon in the rules above, and a thicker one takes no more room from the text or its padding.
 11. A page that leaves `outline_width` out, or sets it to 1, gets the same report and drawing as before there was such a style, and its old reports still verify.
 
 ## Other rules
