@@ -1,7 +1,7 @@
 # Notes
 
 ## Open questions about the spec
-- **Where does a thick outline get its room?** Outside the ellipse it could cover a face, and inside it would cover the words. So we grow each radius by `outline_width` − 1, which leaves the white inside as it was. A block of 92 by 42 has radii of 71 and 36, and at a width of 8 they're 78 and 43. So a page has to be solved again when its `outline_width` changes, and a tight panel may become impossible. The alternative is to let the outline use up the padding first.
+None.
 
 ## Rules that must always hold
 1. Nothing covers or even grazes a protected face: no balloon, tail or link.
@@ -13,8 +13,8 @@
 7. No link touches anything but its two ellipses.
 8. I'm never told that a page is impossible when it has a layout, with chains or without, or that some balloons are when they could be placed alone.
 9. The check never accepts a layout that breaks these rules, whatever evidence comes with it.
-10. Every ellipse has an outline as thick as `outline_width`, in a tight panel as in a roomy one. The outline is part of the balloon in the rules above, and a thicker one takes no more room from the text or its padding.
-11. A page that leaves `outline_width` out, or sets it to 1, gets the same report and drawing as before there was such a style, and its old reports still verify.
+10. Every ellipse has an outline as thick as `outline_width`, in a tight panel as in a roomy one. The outline is part of the balloon in the rules above, and a thicker one takes no more room from the text or its padding: the ellipse grows, and the outline never uses up the padding. So a page has to be solved again when its `outline_width` changes, and a tight panel may become impossible.
+11. Old reports still verify. One for a page that leaves `outline_width` out, or sets it to 1, gets the same drawing as before there was such a style.
 
 ## Other rules
 - A tail aims at its speaker, and stops short of their face.
