@@ -174,6 +174,43 @@ pub fn Ellipse.contains(self, point: Point) -> Bool {
   squared((point.x - @center.x) * @ry) + squared((point.y - @center.y) * @rx) <= squared(@rx * @ry)
 }
 
+// Whether the segment shares a point with the shape. A triangle has to have some area, and a
+// quadrilateral has to be convex, as they do in a valid layout.
+pub fn Shape.meets(self, from: Point, to: Point) -> Bool {
+  match self {
+    :ellipse(ellipse) => ellipse.meets(from, to)
+    :triangle(Triangle { a, b, c }) => Quadrilateral { a, b, c, d: c }.meets(from, to)
+    :quadrilateral(quadrilateral) => quadrilateral.meets(from, to)
+  }
+}
+
+// Stretch the page until the ellipse is a disc. The segment's nearest point to the center is then
+// one of its ends, or the foot of the perpendicular, which is `along / whole` of the way down it.
+fn Ellipse.meets(self, from: Point, to: Point) -> Bool {
+  if @contains(from) or @contains(to) { return true }
+
+  (dx, dy) = ((to.x - from.x) * @ry, (to.y - from.y) * @rx)
+  whole = squared(dx) + squared(dy)
+  along = i128((@center.x - from.x) * @ry) * dx + i128((@center.y - from.y) * @rx) * dy
+  0 < along < whole and squared(turn(from, to, @center)) <= whole
+}
+
+// Convex shapes that don't meet are parted by a line that runs along a side of one of them.
+fn Quadrilateral.meets(self, from: Point, to: Point) -> Bool {
+  not (@is_parted_along(@a, @b, from, to)
+    or @is_parted_along(@b, @c, from, to)
+    or @is_parted_along(@c, @d, from, to)
+    or @is_parted_along(@d, @a, from, to)
+    or @is_parted_along(from, to, from, to))
+}
+
+// Whether some line that's parallel to pq parts it from the segment.
+fn Quadrilateral.is_parted_along(self, p: Point, q: Point, from: Point, to: Point) -> Bool {
+  (a, b, c, d) = (turn(p, q, @a), turn(p, q, @b), turn(p, q, @c), turn(p, q, @d))
+  (start, end) = (turn(p, q, from), turn(p, q, to))
+  max(max(a, b), max(c, d)) < min(start, end) or max(start, end) < min(min(a, b), min(c, d))
+}
+
 // Some point of the shape.
 pub fn Shape.anchor(self) -> Point {
   claim @covers(result.spot())

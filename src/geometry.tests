@@ -50,3 +50,35 @@ test "a quadrilateral is convex just when its diagonals cross" (corners: [(Small
   expect Quadrilateral { a, b, c, d }.is_convex()
     == (straddles(a, c, b, d) and straddles(b, d, a, c))
 }
+
+test "a tangent meets an ellipse, and a segment that stops short of it doesn't" {
+  expect circle(0, 0, 5).meets(Point(-1, 7), Point(7, 1))
+  expect not circle(0, 0, 5).meets(Point(-1, 7), Point(7, 2))
+  expect not circle(0, 0, 5).meets(Point(6, 0), each(Point(6, 0), Point(9, 0)))
+
+  // The second of these misses by less than a millionth of a unit.
+  huge: Shape = :ellipse(Ellipse { center: Point(-999_999, 0), rx: 3_000_000, ry: 999_999 })
+  expect huge.meets(Point(-1_000_000, 999_999), Point(1_000_000, 999_999))
+  expect not huge.meets(Point(-1_000_000, 999_999), Point(1_000_000, 1_000_000))
+}
+
+fn lies_on(point: Point, from: Point, to: Point) -> Bool { point.reaches_segment(0, from, to) }
+
+test "a segment meets a polygon just when it meets a side, or starts inside" (
+  points: [(Small, Small); 6],
+) {
+  [a, b, c, d, from, to] = points.map(((x, y)) => Point(x, y)) else panic("there are six points")
+  if turn(a, b, c) == 0 { return }
+  var shape: Shape = :triangle(Triangle { a, b, c })
+  var sides: List<(Point, Point)> = [(a, b), (b, c), (c, a)]
+  corners = Quadrilateral { a, b, c, d }
+  if corners.is_convex() {
+    shape = :quadrilateral(corners)
+    sides = [(a, b), (b, c), (c, d), (d, a)]
+  }
+
+  is_inside = sides.all(((p, q)) => turn(p, q, from).sign() == turn(a, b, c).sign())
+  crosses = sides.any(((p, q)) => straddles(p, q, from, to) and straddles(from, to, p, q))
+  grazes = sides.any(((p, q)) => lies_on(p, from, to) or lies_on(from, p, q) or lies_on(to, p, q))
+  expect shape.meets(from, to) == (is_inside or crosses or grazes)
+}

@@ -22,6 +22,16 @@ pub fn Outline.edges(self) -> List<Shape> { List.filled_by(@corners.size, index 
 
 pub fn Outline.bounds(self) -> Bounds { Bounds.around(@corners) }
 
+// Twice the area. Where an outline crosses itself, each part counts by its winding number.
+pub fn Outline.double_area(self) -> i128 {
+  var total: i128 = 0
+  for index, corner in @corners {
+    total += geometry.turn(@corners[0], corner, @corner_after(index))
+  }
+
+  max(total, -total)
+}
+
 pub spec data Vector { x: Int, y: Int }
 
 // Where a corner is from the spot, magnified by the spot's scale.
@@ -101,4 +111,13 @@ pub fn Outline.confirms_side(self, side: Side, shape: Shape, lines: [Line]) -> B
 
   proof stays_on_one_side(self, shape, lines)
   @side_of(shape.anchor()) == side
+}
+
+// Whether the shape covers or touches the outline, or what's inside it. This needs no evidence.
+pub fn Outline.is_touched_by(self, shape: Shape) -> Bool {
+  for index, corner in @corners {
+    if shape.meets(corner, @corner_after(index)) { return true }
+  }
+
+  @side_of(shape.anchor()) == :inside
 }

@@ -77,3 +77,13 @@ fn angle_around(point: Point, corners: [Point]) -> F64? {
 
   angle
 }
+
+test "a shape touches an outline that it grazes, swallows or lies in, and not from its hollow" {
+  expect cup().is_touched_by(each(circle(30, 20, 10), circle(30, 20, 99), circle(10, 40, 8)))
+  expect not cup().is_touched_by(each(circle(30, 20, 9), circle(66, 66, 8)))
+}
+
+test "an outline's area leaves out its hollow, whichever way it runs" {
+  expect cup().double_area() == 2 * (60 * 60 - 20 * 40)
+  expect Outline { corners: cup().corners.reversed() }.double_area() == cup().double_area()
+}
