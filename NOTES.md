@@ -15,8 +15,10 @@ None.
 9. The check never accepts a layout that breaks these rules, whatever evidence comes with it.
 10. Every ellipse has an outline as thick as `outline_width`, in a tight panel as in a roomy one. The outline is part of the balloon in the rules above, and a thicker one takes no more room from the text or its padding: the ellipse grows, and the outline never uses up the padding. So a page has to be solved again when its `outline_width` changes, and a tight panel may become impossible.
 11. Old reports still verify. One for a page that leaves `outline_width` out, or sets it to 1, gets the same drawing as before there was such a style.
+12. Every covered speaker, tail that's too short to see and covered inset in a valid layout gets its warning, and no warning is false.
 
 ## Other rules
+- A balloon gets a warning for each speech whose speaker it covers, its own included. Its warnings come in this order: speakers by turn, a short tail, and then the insets under its ellipse, its tail and its link, each by number.
 - A tail aims at its speaker, and stops short of their face.
 - Each block of text has one ellipse, in the block's own proportions but for its outline, and "impossible" is about those ellipses.
 - Centers are whole, and "impossible" is about whole centers.

@@ -3,6 +3,7 @@ import cli
 import io
 import json
 import system
+import ./blemishes
 import ./drawing
 import ./impossibility { is_impossible }
 import ./page { Page }
@@ -99,12 +100,17 @@ spec fn has_reported(page: Page, exit: Exit) -> Bool {
   any report: Report { has_printed(report) and exit.is_verdict_on(page, report) }
 }
 
+fn warn(page: Page, layout: [Balloon]) {
+  for blemish in blemishes.find(page, layout) { complain("warning: {blemish.describe(page)}") }
+}
+
 fn solve(page: Page) -> Exit {
   claim if succeeds and result == :impossible { is_impossible(page) }
   claim if succeeds { has_reported(page, result) }
 
   report = solver.solve(page)
   print("{report.text()}\n")
+  if report is :solved(layout) { warn(page, layout.balloons) }
   :unsolved(unsolved) = report else return :done
   for problem in unsolved.problems { complain(problem.describe()) }
   for suggestion in unsolved.suggestions(page) { complain(suggestion) }
@@ -135,6 +141,7 @@ fn check(page: Page, report: Report) -> Exit {
       if not accepts(page, layout.balloons) { return :rejected }
       count = layout.balloons.size.with_noun("balloon", "balloons")
       print("verified: {count}, and every rule holds\n")
+      warn(page, layout.balloons)
       :done
     }
     :unsolved(unsolved) => check_problems(page, unsolved)

@@ -256,3 +256,18 @@ test "a tight panel gets the whole outline, or no layout" with scenarios {
     expect run_command("solve thicker").exit_code == 3
   })
 }
+
+test "solve and check warn of a blemish that can't be avoided, and draw doesn't" with scenarios {
+  with_tool(() => {
+    tight = panel(rectangle(0, 0, 144, 74), [speech("a", 1, (92, 42), (143, 73))])
+    write_file("page", page_text([tight, panel(rectangle(60, 30, 80, 40), [])]))
+    warning = "balloons: warning: the balloon of \"a\" covers panel 2\n"
+    solved = run_command("solve page")
+    expect (solved.exit_code, solved.stderr) == (0, warning)
+    write_file("report", solved.stdout)
+    expect run_command("check page report")
+      == CommandResult { stdout: "verified: 1 balloon, and every rule holds\n", stderr: warning }
+    picture = run_command("draw page report")
+    expect (picture.exit_code, picture.stderr) == (0, "")
+  })
+}

@@ -33,3 +33,9 @@ pub fn page_of(panels: [Text], faces: [Text] = [], direction: Str = "left_to_rig
 pub fn with_outline(source: Str, width: Str) -> Text {
   source.replace(`"faces"`, "\"style\":\{\"outline_width\":{width}},\"faces\"")
 }
+
+// The sizes for a page that's four times as large as the defaults suit.
+pub fn in_print(source: Str) -> Text {
+  style = `{"padding":16,"spacing":32,"tail_width":64,"tail_gap":48,"outline_width":8}`
+  source.replace(`"faces"`, "\"style\":{style},\"faces\"")
+}
