@@ -8,6 +8,7 @@ from pathlib import Path
 from random import Random
 
 from audit import audit
+from blemishes import warnings
 from picture import check_picture
 
 EXIT_CODES = {"solved": 0, "impossible": 3, "gave_up": 4}
@@ -27,6 +28,7 @@ def verdict_on(page):
     checked = run("check", "page.json", "report.json")
     assert solved.returncode == checked.returncode == EXIT_CODES[verdict], page
     if verdict == "solved":
+        assert solved.stderr.splitlines() == checked.stderr.splitlines() == warnings(page, report), page
         check_picture(page, report, run("draw", "page.json", "report.json").stdout)
     for problem in report.get("problems", []):
         if problem["verdict"] == "impossible":
