@@ -1,7 +1,8 @@
 import ./gaps
 import ./geometry { Point }
 import ./page { Style }
-import ./samples { joined, page_of, panel, rectangle, speech }
+import ./page_file
+import ./samples { in_print, joined, page_of, page_text, panel, rectangle, speech }
 
 fn solved(page: Page) -> List<Balloon> {
   match solve(page) {
@@ -219,4 +220,15 @@ test "chains of overlapping panels keep clear of each other" {
   ])
 
   expect solved(page).map(balloon => balloon.link is not none) == [false, true, false, true]
+}
+
+fn squeezed_in_print() -> Page {
+  speeches = [speech("a", 1, (368, 168), (300, 440))]
+  faces = [rectangle(200, 320, 400, 480)]
+  page_file.parse(in_print(page_text([panel(rectangle(0, 0, 600, 500), speeches)], faces[..])))
+}
+
+test "a print tail keeps its width if there's room for it close to the face" {
+  expect solved(squeezed_in_print())[0].tail is some(Tail { base: [left, right], .. })
+    and left.distance_squared(right) >= 60 * 60
 }
