@@ -7,20 +7,7 @@ from random import Random
 from xml.etree import ElementTree
 
 from picture import color_at, distance_to_line, mix, on_ellipse
-from trials import joined, run, scribble, speech, strip, tally, verdict_on
-
-
-def for_print(page, line, **style):
-    """The page at four times the size."""
-
-    def scaled(value):
-        return [scaled(item) for item in value] if isinstance(value, list) else 4 * value
-
-    speeches = [said for panel in page["panels"] for said in panel["speeches"]]
-    for entry in page["panels"] + page["faces"] + speeches:
-        entry |= {name: scaled(entry[name]) for name in ("outline", "width", "height", "speaker") if name in entry}
-    sizes = {"padding": 16, "spacing": 32, "tail_width": 64, "tail_gap": 48, "outline_width": line}
-    return page | {"style": sizes | style}
+from trials import for_print, joined, run, scribble, speech, strip, tally, verdict_on
 
 
 def check_white(page):

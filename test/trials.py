@@ -74,6 +74,19 @@ def joined(page):
     return page
 
 
+def for_print(page, line, **style):
+    """The page at four times the size."""
+
+    def scaled(value):
+        return [scaled(item) for item in value] if isinstance(value, list) else 4 * value
+
+    speeches = [said for panel in page["panels"] for said in panel["speeches"]]
+    for entry in page["panels"] + page["faces"] + speeches:
+        entry |= {name: scaled(entry[name]) for name in ("outline", "width", "height", "speaker") if name in entry}
+    sizes = {"padding": 16, "spacing": 32, "tail_width": 64, "tail_gap": 48, "outline_width": line}
+    return page | {"style": sizes | style}
+
+
 def scribble(rng, reach):
     """Outlines that cross themselves, overlap, repeat corners and run to the ends of the range."""
 
