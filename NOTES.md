@@ -25,7 +25,7 @@ None.
 - Panels are read as they're listed, wherever they are on the page.
 - A page always gets the same report. The search's effort is counted in steps, and not in time.
 - `spacing` is a wish. In a tight panel, balloons come closer than that, but never touch.
-- If the search fails in a panel, it tries again with any `spacing`, `tail_width` or `tail_gap` that's above its default cut down to that.
+- If the search fails in a panel, it tries again with any `spacing`, `tail_width` or `tail_gap` that's above its default cut down to that. But before it narrows the panel's tails, it tries them at full width with no `spacing` and a `tail_gap` of 4.
 - The search also prefers a tail that's at least twice as long as `tail_width`, a tip near the mouth, a balloon above its speaker, and one that keeps off an inset panel.
 - The search favors short links, about as wide as a tail's base. It never joins speeches itself.
 - `check` rejects a balloon that has evidence for a tail or a link that it doesn't have, even an empty list.

@@ -3,7 +3,7 @@
 import random { Rng }
 import ./gaps
 import ./geometry { Bounds, Ellipse, Point }
-import ./page { Page, Run, Style }
+import ./page { Page, Run, Style, min_detail }
 import ./scoring { Placement, Scene, Score, score_pair }
 
 const attempts_per_round = 16
@@ -21,22 +21,35 @@ pub data Attempt { placements: List<Placement> = [], score: Score = Score {} }
 pub fn search(page: Page) -> Attempt {
   require not page.speeches.is_empty()
 
-  attempt = search_in_style(page)
-  style = modest(page.style)
-  if attempt.score.faults == 0 or style == page.style { return attempt }
-  search_in_style(Page { ..page, style })
+  var restyled = copy page, attempt = Attempt {}
+  for style in styles_to_try(page.style) {
+    restyled.style = style
+    attempt = search_in_style(restyled)
+    if attempt.score.faults == 0 { break }
+  }
+
+  attempt
 }
 
 // The search takes all the room that a style offers, which a tight panel may not have. These sizes
 // are only wishes and upper limits, so a layout with smaller ones still keeps the page's rules.
-fn modest(style: Style) -> Style {
+fn styles_to_try(style: Style) -> List<Style> {
   usual = Style {}
-  Style {
+  modest = Style {
     ..style,
     spacing: min(style.spacing, usual.spacing),
     tail_width: min(style.tail_width, usual.tail_width),
     tail_gap: min(style.tail_gap, usual.tail_gap),
   }
+
+  // A narrowed tail may be all outline, so everything else is given up first.
+  var styles: List<Style> = [style]
+  if modest.tail_width < style.tail_width {
+    styles.push_unique(Style { ..style, spacing: 0, tail_gap: min_detail })
+  }
+
+  styles.push_unique(modest)
+  styles
 }
 
 fn search_in_style(page: Page) -> Attempt {
