@@ -232,3 +232,28 @@ test "a print tail keeps its width if there's room for it close to the face" {
   expect solved(squeezed_in_print())[0].tail is some(Tail { base: [left, right], .. })
     and left.distance_squared(right) >= 60 * 60
 }
+
+test "an inset that sticks out of an empty host is solved" {
+  speeches = [speech("a", 1, (120, 42), (840, 350)), speech("b", 2, (120, 42), (840, 350))]
+  panels = [panel(rectangle(0, 0, 1000, 700), []), panel(rectangle(640, 100, 1040, 400), speeches)]
+  expect solve(page_of(panels, [rectangle(800, 290, 880, 380)])) is :solved(_)
+}
+
+test "an inset that sticks out of its host, or lies across a gutter, has a short tail" {
+  sticking_out = page_of(
+    [
+      panel(rectangle(0, 0, 1000, 700), []),
+      panel(rectangle(500, 50, 1002, 450), [said("a", 1, (580, 400))]),
+    ],
+    [rectangle(540, 340, 620, 430)],
+  )
+  across = page_of(
+    [
+      panel(rectangle(0, 0, 690, 700), []),
+      panel(rectangle(710, 0, 1000, 700), []),
+      panel(rectangle(220, 150, 800, 500), [said("a", 1, (300, 420))]),
+    ],
+    [rectangle(260, 360, 340, 450)],
+  )
+  expect 28.0 <= tail_length(solved(each(sticking_out, across))[0]) <= 42.0
+}
