@@ -45,6 +45,10 @@ def with_only(page, ids):
     return dict(page, panels=panels)
 
 
+def box(left, top, right, bottom):
+    return [[left, top], [right, top], [right, bottom], [left, bottom]]
+
+
 def speech(turn, width, height, speaker):
     return {"id": f"s{turn}", "turn": turn, "width": width, "height": height, "speaker": speaker}
 
