@@ -1,7 +1,7 @@
 # Notes
 
 ## Open questions about the spec
-None.
+- **What's the area of a panel whose outline crosses itself?** We use the usual formula for a polygon, so a part that the outline runs around twice counts twice, and a loop that runs the other way is taken off. Such a panel may be taken for an inset, or missed as one. Any other outline gets its true area.
 
 ## Rules that must always hold
 1. Nothing covers or even grazes a protected face: no balloon, tail or link.
@@ -16,6 +16,8 @@ None.
 10. Every ellipse has an outline as thick as `outline_width`, in a tight panel as in a roomy one. The outline is part of the balloon in the rules above, and a thicker one takes no more room from the text or its padding: the ellipse grows, and the outline never uses up the padding. So a page has to be solved again when its `outline_width` changes, and a tight panel may become impossible.
 11. Old reports still verify. One for a page that leaves `outline_width` out, or sets it to 1, gets the same drawing as before there was such a style.
 12. Every covered speaker, tail that's too short to see and covered inset in a valid layout gets its warning, and no warning is false.
+13. A panel with no speeches never costs a page its layout.
+14. Avoiding a blemish never costs a page its layout.
 
 ## Other rules
 - A balloon gets a warning for each speech whose speaker it covers, its own included. Its warnings come in this order: speakers by turn, a short tail, and then the insets under its ellipse, its tail and its link, each by number.
@@ -26,7 +28,7 @@ None.
 - A page always gets the same report. The search's effort is counted in steps, and not in time.
 - `spacing` is a wish. In a tight panel, balloons come closer than that, but never touch.
 - If the search fails in a panel, it tries again with any `spacing`, `tail_width` or `tail_gap` that's above its default cut down to that. But before it narrows the panel's tails, it tries them at full width with no `spacing` and a `tail_gap` of 4.
-- The search also prefers a tail that's at least twice as long as `tail_width`, a tip near the mouth, a balloon above its speaker, and one that keeps off an inset panel.
+- The search also prefers a tail that's at least twice as long as `tail_width`, a tip near the mouth, a balloon above its speaker, and one that keeps `spacing` from an inset.
 - The search favors short links, about as wide as a tail's base. It never joins speeches itself.
 - `check` rejects a balloon that has evidence for a tail or a link that it doesn't have, even an empty list.
 - A face is protected from the balloons of every panel, and balloons of overlapping panels keep clear of each other.

@@ -1,4 +1,5 @@
 // Tells the search how good a balloon's place is, and how far it is from being allowed.
+import ./blemishes
 import ./gaps
 import ./geometry { Bounds, Ellipse, Point, Shape }
 import ./outline { Outline, Side }
@@ -9,27 +10,37 @@ import ./tails { Target }
 // A narrower gap counts as a touch, since it might be an error of rounding.
 const min_gap = 0.01
 
-// Costs are in units of tail length. These are the costs of one unit of each other blemish.
+// Costs are in units of tail length. These are the costs of one unit of each other drawback.
 const link_cost = 1.5  // The length of a link.
 const crowding_cost = 4.0  // Less space than the style asks for.
 const stubbiness_cost = 3.0  // A tail that's less than twice as long as it's wide.
 const shortfall_cost = 0.3  // A tip that's far from the mouth.
 const lowness_cost = 0.4  // A balloon that's below its speaker, where it tends to hide their body.
-const inset_cost = 10.0  // A balloon that strays over another panel, such as an inset.
+const blemish_cost = 10.0  // The depth of a blemish, such as a balloon's reach into an inset.
 
 pub data Score {
   cost: F64 = 0.0,
   faults: Int = 0,   // How many times a rule is broken.
   depth: F64 = 0.0,  // About how far things would have to move to mend those.
+  blemishes: Int = 0,
 }
 
 pub fn Score.add(edit self, other: Score) {
   @cost += other.cost
   @faults += other.faults
   @depth += other.depth
+  @blemishes += other.blemishes
+}
+
+pub fn Score.negated(self) -> Score {
+  Score { cost: -@cost, faults: -@faults, depth: -@depth, blemishes: -@blemishes }
 }
 
 fn Score.add_fault(edit self, depth: F64) { @add(Score { faults: 1, depth }) }
+
+fn Score.add_blemish(edit self, depth: F64) {
+  @add(Score { cost: blemish_cost * max(depth, 0.0), blemishes: 1 })
+}
 
 fn Score.add_gap(edit self, width: F64, wanted: F64) {
   if width < min_gap { @add_fault(min_gap - width) }
@@ -79,24 +90,32 @@ pub type Scene {
   target: Target,
   border: Obstacle,
   faces: List<Obstacle>,
-  other_panels: List<Obstacle>,
+  neighbors: List<Placement>,
+  insets: List<Obstacle> = [],
 }
 
-pub fn Scene.new(page: Page, speech: Speech) -> Scene {
+// `neighbors` are balloons of other panels, which stay where they are.
+pub fn Scene.new(page: Page, speech: Speech, neighbors: [Placement] = []) -> Scene {
   border = Obstacle(speech.panel.outline)
   var faces = page.faces.map(face => Obstacle(face))
   faces.retain(face => face.bounds.gap_to(border.bounds) <= 0)
-
-  // A balloon can't help being over its own panel, or over one that its panel is set in.
-  var other_panels = page.panels
-    .filter(panel => not surrounds(panel.outline, border.outline))
-    .map(panel => Obstacle(panel.outline))
-  other_panels.retain(panel => panel.bounds.gap_to(border.bounds) < 0)
-  Scene { speech, target: Target(page, speech), border, faces, other_panels }
+  nearby = neighbors.filter(neighbor => neighbor.reaches_into(border.bounds))
+  Scene { speech, target: Target(page, speech), border, faces, neighbors: nearby }
 }
 
-fn surrounds(outer: Outline, inner: Outline) -> Bool {
-  inner.corners.all(corner => outer.side_of(corner) == :inside or outer.passes_within(1, corner))
+fn Placement.reaches_into(self, bounds: Bounds) -> Bool {
+  shapes: [Shape?; 3] = [:ellipse(@ellipse), @tail?.shape(), @link?.shape()]
+  shapes.any(part => part is some(shape) and shape.bounds().gap_to(bounds) < 0)
+}
+
+// A scene that counts blemishes too. Any other knows nothing of them, or of the other panels.
+pub fn Scene.fussy(page: Page, speech: Speech, neighbors: [Placement] = []) -> Scene {
+  var scene = Scene(page, speech, neighbors)
+  scene.insets = page.panels
+    .filter(panel => panel.outline.bounds().gap_to(scene.border.bounds) < 0)
+    .filter(panel => blemishes.is_smaller(panel, speech.panel))
+    .map(panel => Obstacle(panel.outline))
+  scene
 }
 
 pub fn Scene.panel_bounds(self) -> Bounds { @border.bounds }
@@ -123,13 +142,20 @@ pub fn Scene.place(
 
   score.cost += lowness_cost * F64(max(ellipse.bottom() - @speech.speaker.y, 0))
   wanted = spacing(page)
-  score.add_gap(@border.signed_gap_to(ellipse, :inside, wanted), wanted)
+  room = @border.signed_gap_to(ellipse, :inside, wanted)
+  score.add_gap(room, wanted)
   for face in @faces {
     score.add_gap(face.signed_gap_to(ellipse, :outside, wanted), wanted)
   }
 
-  for panel in @other_panels {
-    score.cost += inset_cost * (wanted - panel.signed_gap_to(ellipse, :outside, wanted))
+  for inset in @insets {
+    width = inset.signed_gap_to(ellipse, :outside, wanted)
+    if width < min_gap and inset.outline.is_touched_by(:ellipse(ellipse)) {
+      score.add_blemish(-width)
+    }
+
+    // A panel that's only next to this one is never nearer than the border, so it costs nothing.
+    score.cost += crowding_cost * max(room - max(width, 0.0) - gaps.usual_precision, 0.0)
   }
 
   if aim?.tail is some(tail) {
@@ -147,7 +173,7 @@ pub fn Scene.place(
     score.add_fault(max(3.0 - blocked.length, 0.0))
   }
 
-  Placement {
+  var placement = Placement {
     panel: @speech.panel.number,
     ellipse,
     bears_tail,
@@ -155,6 +181,9 @@ pub fn Scene.place(
     link: bridge?.link,
     score,
   }
+
+  for neighbor in @neighbors { placement.score.add(score_pair(page, neighbor, placement)) }
+  placement
 }
 
 fn Scene.score_clearance(self, edit score: Score, shape: Shape, wanted: F64) {

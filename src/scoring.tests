@@ -49,5 +49,5 @@ test "an inset repels the balloons around it, and not its own, even if it's flus
 }
 
 fn cost_at(page: Page, index: Size, center: Point) -> F64 {
-  Scene(page, page.speeches[index]).place(page, center).score.cost
+  Scene.fussy(page, page.speeches[index]).place(page, center).score.cost
 }

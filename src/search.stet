@@ -11,13 +11,22 @@ const attempts_per_round = 16
 // How many times an attempt moves each balloon. A round only runs if those before it all failed.
 const moves_by_round = [1_500, 3_000, 6_000, 12_000]
 
+// The same for polishing, where a round only runs if those before it left a blemish.
+const polishing_moves = [1_500, 3_000, 6_000]
+
 // The price of a unit of a fault's depth, in units of tail length.
 const first_price = 2.0
 const last_price = 300.0
 
-pub data Attempt { placements: List<Placement> = [], score: Score = Score {} }
+// `style` is the one that it was scored by, which may ask for less than the page's.
+pub data Attempt {
+  placements: List<Placement> = [],
+  score: Score = Score {},
+  style: Style = Style {},
+}
 
-// Returns the best layout that it finds, or else the attempt that came closest.
+// Returns the best layout that it finds, or else the attempt that came closest. It pays no heed to
+// blemishes, or to other panels.
 pub fn search(page: Page) -> Attempt {
   require not page.speeches.is_empty()
 
@@ -52,44 +61,93 @@ fn styles_to_try(style: Style) -> List<Style> {
   styles
 }
 
-fn search_in_style(page: Page) -> Attempt {
-  scenes = page.speeches.map(speech => Scene(page, speech))
+// `neighbors` are balloons of other panels, which it has to go around.
+pub fn search_in_style(page: Page, neighbors: [Placement] = []) -> Attempt {
+  scenes = page.speeches.map(speech => Scene(page, speech, neighbors))
   var attempts = List<Attempt>()
   for round, moves in moves_by_round {
-    var batch = List.filled(attempts_per_round, Attempt {})
-    batch.parallel_each(
-      (index, edit attempt) => attempt =
-        anneal(page, scenes, moves, round * attempts_per_round + index)
-    )
-    attempts.append(batch)
+    attempts.push(run_round(page, scenes, round, moves, []))
     if attempts.any(attempt => attempt.score.faults == 0) { break }
   }
 
   attempts.min_by(attempt => rank(attempt.score)) else panic("there's at least one round")
 }
 
-// Lower is better. Any layout beats any near miss.
-fn rank(score: Score) -> (Bool, F64) {
-  if score.faults == 0 { (false, score.cost) } else { (true, score.depth) }
+// Looks for a layout with fewer blemishes than the one that was found, and with any spacing that it
+// gave up or that an inset takes. Returns none if there's nothing to gain.
+pub fn polish(page: Page, found: Attempt, neighbors: [Placement]) -> Attempt? {
+  scenes = page.speeches.map(speech => Scene.fussy(page, speech, neighbors))
+  var restyled = Page { ..page, style: Style { ..found.style, spacing: page.style.spacing } }
+  var best = rescored(restyled, scenes, found.placements)
+  if best.score.blemishes == 0 and (best.score.cost - found.score.cost).abs() < 0.01 { return none }
+
+  for round, moves in polishing_moves {
+    attempt = run_round(restyled, scenes, round, moves, best.placements)
+    if round == 0 or rank(attempt.score).0 < rank(best.score).0 { best = attempt }
+    if rank(best.score).0 == 0 { break }
+    restyled.style.spacing = min(page.style.spacing, Style {}.spacing)
+  }
+
+  best
+}
+
+fn rescored(page: Page, scenes: [Scene], placements: [Placement]) -> Attempt {
+  again = List.filled_by(placements.size, index => {
+    Placement { ellipse, bears_tail, .. } = placements[index]
+    place(page, scenes, placements, index, ellipse.center, bears_tail)
+  })
+
+  Attempt { placements: again, score: score_all(page, again), style: page.style }
+}
+
+// If there's a layout to start from, half of the attempts do, each of them cooler than the last.
+fn run_round(page: Page, scenes: [Scene], round: Int, moves: Int, start: [Placement]) -> Attempt {
+  var batch = List.filled(attempts_per_round, Attempt {})
+  batch.parallel_each((index, edit attempt) => {
+    var rng = random.new(round * attempts_per_round + index)
+    attempt = if start.is_empty() or index % 2 == 1 {
+      anneal(page, scenes, scattered(page, scenes, edit rng), 0, moves, edit rng)
+    } else {
+      anneal(page, scenes, start, moves * index / attempts_per_round, moves, edit rng)
+    }
+  })
+
+  batch.min_by(attempt => rank(attempt.score)) else panic("a round has attempts")
+}
+
+// Lower is better. Any layout beats any near miss, and then fewer blemishes beat any cost.
+fn rank(score: Score) -> (Int, F64) {
+  if score.faults == 0 { (score.blemishes, score.cost) } else { (Int.max_value(), score.depth) }
 }
 
 fn energy(score: Score, price: F64) -> F64 {
-  score.cost + price * (score.depth + 4.0 * F64(score.faults))
+  score.cost + price * (score.depth + 4.0 * F64(score.faults) + 2.0 * F64(score.blemishes))
 }
 
-fn anneal(page: Page, scenes: [Scene], moves: Int, seed: Int) -> Attempt {
-  var rng = random.new(seed)
-  var current = List<Placement>()
+fn scattered(page: Page, scenes: [Scene], edit rng: Rng) -> List<Placement> {
+  var placements = List<Placement>()
   for index, scene in scenes {
-    current.push(
-      place(page, scenes, current, index, anywhere(scene, edit rng), not scene.speech.joined)
+    placements.push(
+      place(page, scenes, placements, index, anywhere(scene, edit rng), not scene.speech.joined)
     )
   }
 
-  var total = score_all(page, current)
-  var best = Attempt { placements: current, score: total }
+  placements
+}
+
+// It skips the moves before `first`, which are the hottest.
+fn anneal(
+  page: Page,
+  scenes: [Scene],
+  start: [Placement],
+  first: Int,
+  moves: Int,
+  edit rng: Rng,
+) -> Attempt {
+  var best = rescored(page, scenes, start)
+  var current = copy best.placements, total = best.score
   var trial = copy current  // Between moves, the two are the same.
-  for move in 0..moves {
+  for move in first..moves {
     progress = F64(move) / F64(moves)
     price = first_price * (last_price / first_price).pow(progress)
     for index, scene in scenes {
@@ -107,8 +165,10 @@ fn anneal(page: Page, scenes: [Scene], moves: Int, seed: Int) -> Attempt {
 
       for at in moved.start..moved.end { current[at] = trial[at] }
       total.add(after)
-      total.add(Score { cost: -before.cost, faults: -before.faults, depth: -before.depth })
-      if rank(total) < rank(best.score) { best = Attempt { placements: current, score: total } }
+      total.add(before.negated())
+      if rank(total) < rank(best.score) {
+        best = Attempt { placements: current, score: total, style: page.style }
+      }
     }
   }
 

@@ -1,4 +1,8 @@
 // Solves a page. The search proposes a layout, and the exact check decides.
+//
+// The verdict is reached with no thought of blemishes or of silent panels, so neither can cost a
+// page its layout. Only then is the layout polished.
+import ./blemishes
 import ./evidence
 import ./impossibility { is_impossible }
 import ./page { Page }
@@ -6,7 +10,7 @@ import ./refuter
 import ./report { GaveUp, Impossible, Layout, Problem, Report, Unsolved, are_sound }
 import ./rules { Balloon, Evidence, Link, Tail }
 import ./scoring { Placement, score_pair }
-import ./search { search }
+import ./search { Attempt, polish, search, search_in_style }
 import ./verify { Fault }
 
 pub fn solve(page: Page) -> Report {
@@ -16,44 +20,85 @@ pub fn solve(page: Page) -> Report {
 
   groups = arrange(page)
   var problems = List<Problem>()
-  for group in groups {
+  for group in groups.sorted_by(group => group.excerpt.speeches[0].turn) {
     if not group.faults.is_empty() { problems.append(explain(page, group.excerpt, group.faults)) }
   }
 
   if not problems.is_empty() { return :unsolved(Unsolved { problems }) }
 
-  placements = groups.flat_map(group => group.placements).sorted_by(placement => placement.panel)
-  balloons = with_evidence(page, placements)
+  balloons = with_evidence(page, placements_of(groups))
   faults = verify.faults(page, balloons)
-  if faults.is_empty() { return :solved(Layout { balloons }) }
+  if faults.is_empty() {
+    return :solved(Layout { balloons: polished(page, groups, balloons) })
+  }
+
   :unsolved(Unsolved { problems: explain(page, page, faults) })
 }
 
 // Panels that were searched together. `excerpt` is the page with only their speeches.
-type Group { panels: List<Size>, excerpt: Page, placements: List<Placement>, faults: List<Fault> }
+type Group {
+  panels: List<Size>,
+  excerpt: Page,
+  attempt: Attempt,
+  balloons: List<Balloon>,
+  faults: List<Fault>,
+}
 
 fn Group.new(page: Page, take panels: List<Size>) -> Group {
   speeches = page.speeches.filter(speech => panels.has(speech.panel.number))
   excerpt = Page { ..page, speeches }
-  placements = search(excerpt).placements
-  faults = verify.faults(excerpt, with_evidence(excerpt, placements))
-  Group { panels, excerpt, placements, faults }
+  Group.checked(panels, excerpt, search(excerpt))
 }
+
+fn Group.checked(take panels: List<Size>, take excerpt: Page, take attempt: Attempt) -> Group {
+  balloons = with_evidence(excerpt, attempt.placements)
+  faults = verify.faults(excerpt, balloons)
+  Group { panels, excerpt, attempt, balloons, faults }
+}
+
+// The same panels with another layout, if that's one that fits.
+fn Group.redone(self, take attempt: Attempt) -> Group? {
+  if attempt.score.faults > 0 { return none }
+  group = Group.checked(@panels, @excerpt, attempt)
+  if group.faults.is_empty() { group } else { none }
+}
+
+fn Group.blemish_count(self) -> Size { blemishes.find(@excerpt, @balloons).size }
 
 // A failed attempt may spill out of its panel, and its neighbors aren't to blame for that.
 fn Group.collides_with(self, other: Group, page: Page) -> Bool {
   @faults.is_empty()
     and other.faults.is_empty()
-    and @placements.any(
-      mine => other.placements.any(theirs => score_pair(page, mine, theirs).faults > 0)
+    and @attempt.placements.any(
+      mine => other.attempt.placements.any(theirs => score_pair(page, mine, theirs).faults > 0)
     )
 }
 
-// Searches each panel alone, and then together with any that overlap it and got in its way.
+// Those of the groups that have a layout, in speaking order.
+fn placements_of(groups: [Group]) -> List<Placement> {
+  var placements = List<Placement>()
+  for group in groups {
+    if group.faults.is_empty() { placements.extend(group.attempt.placements) }
+  }
+
+  placements.sorted_by(placement => placement.panel)
+}
+
+// Searches each panel alone, from the smallest up, so that it's the host that goes around an
+// inset's balloons. If it can't, it's searched together with the panels that got in its way.
 fn arrange(page: Page) -> List<Group> {
+  var panels = page.speeches.map(speech => speech.panel)
+  panels.dedup_by(panel => panel.number)
   var groups = List<Group>()
-  for speeches in page.speeches.chunks_by(speech => speech.panel.number) {
-    var group = Group(page, [speeches[0].panel.number])
+  for panel in panels.sorted_by(panel => panel.outline.double_area()) {
+    var group = Group(page, [panel.number])
+    if groups.any(other => other.collides_with(group, page)) {
+      restyled = Page { ..copy group.excerpt, style: group.attempt.style }
+      if group.redone(search_in_style(restyled, placements_of(groups))) is some(aside) {
+        group = aside
+      }
+    }
+
     while groups.find_where(other => other.collides_with(group, page)) is some(index) {
       group = Group(page, groups.remove(index).panels + group.panels)
     }
@@ -62,6 +107,26 @@ fn arrange(page: Page) -> List<Group> {
   }
 
   groups
+}
+
+// `balloons` is the groups' layout. The hosts go first, to get out of their insets' way.
+fn polished(page: Page, take groups: List<Group>, take balloons: List<Balloon>) -> List<Balloon> {
+  claim if rules.is_valid(page, old balloons) { rules.is_valid(page, result) }
+
+  var has_changed = false
+  for index in reverse 0..groups.size {
+    group = groups[index]
+    neighbors = placements_of(groups[..index]) + placements_of(groups[index + 1..])
+    attempt = polish(group.excerpt, group.attempt, neighbors) else continue
+    if group.redone(attempt) is some(better) and better.blemish_count() <= group.blemish_count() {
+      groups[index] = better
+      has_changed = true
+    }
+  }
+
+  if not has_changed { return balloons }
+  layout = with_evidence(page, placements_of(groups))
+  if verify.faults(page, layout).is_empty() { layout } else { balloons }
 }
 
 fn with_evidence(page: Page, placements: [Placement]) -> List<Balloon> {

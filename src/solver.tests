@@ -257,3 +257,15 @@ test "an inset that sticks out of its host, or lies across a gutter, has a short
   )
   expect 28.0 <= tail_length(solved(each(sticking_out, across))[0]) <= 42.0
 }
+
+test "a host's balloon keeps its spacing from an inset, and off the inset's own balloon" {
+  speeches: List<Text> = each([], [said("b", 2, (300, 300))])
+  inset = panel(rectangle(each(220, 373), 150, 560, 292), speeches)
+  page = page_of([panel(rectangle(0, 0, 600, 500), [said("a", 1, (300, 300))]), inset])
+  ellipse = solved(page)[0].ellipse
+  for edge in page.panels[1].outline.edges() {
+    expect gaps.between(:ellipse(ellipse), edge, 8.0).width >= 7.5
+  }
+
+  expect page.panels[1].outline.side_of(ellipse.center) == :outside
+}
