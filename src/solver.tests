@@ -269,3 +269,21 @@ test "a host's balloon keeps its spacing from an inset, and off the inset's own 
 
   expect page.panels[1].outline.side_of(ellipse.center) == :outside
 }
+
+fn blemishes_in(page: Page) -> List<blemishes.Blemish> { blemishes.find(page, solved(page)) }
+
+test "a balloon keeps off another speaker" {
+  speeches = [said("a", 1, (300, 200)), said("b", 2, (300, 280))]
+  expect blemishes_in(page_of([panel(rectangle(0, 0, 600, 400), speeches)])) == []
+}
+
+test "a tail in a tight print panel is long enough to see" {
+  narrow = panel(rectangle(0, 0, 240, 400), [speech("a", 1, (100, 168), (412, 72))])
+  expect blemishes_in(page_file.parse(in_print(page_text([narrow])))) == []
+  expect blemishes_in(squeezed_in_print()) == []
+}
+
+test "a host's tail keeps off its inset" {
+  host = panel(rectangle(0, 0, 600, 400), [said("a", 1, (700, 300))])
+  expect blemishes_in(page_of([host, panel(rectangle(400, 150, 590, 390), [])])) == []
+}
