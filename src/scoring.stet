@@ -3,7 +3,7 @@ import ./blemishes
 import ./gaps
 import ./geometry { Bounds, Ellipse, Point, Shape }
 import ./outline { Outline, Side }
-import ./page { Direction, Page, Speech }
+import ./page { Direction, Page, Speech, Style }
 import ./rules { Link, Tail }
 import ./tails { Target }
 
@@ -91,7 +91,11 @@ pub type Scene {
   border: Obstacle,
   faces: List<Obstacle>,
   neighbors: List<Placement>,
+
+  // Only a fussy scene has these. `judged_by` is the page's own style, whichever is being tried.
   insets: List<Obstacle> = [],
+  speakers: List<Point> = [],
+  judged_by: Style? = none,
 }
 
 // `neighbors` are balloons of other panels, which stay where they are.
@@ -115,6 +119,10 @@ pub fn Scene.fussy(page: Page, speech: Speech, neighbors: [Placement] = []) -> S
     .filter(panel => panel.outline.bounds().gap_to(scene.border.bounds) < 0)
     .filter(panel => blemishes.is_smaller(panel, speech.panel))
     .map(panel => Obstacle(panel.outline))
+  scene.speakers = page.speeches
+    .filter(other => other.panel.number == speech.panel.number)
+    .map(other => other.speaker)
+  scene.judged_by = page.style
   scene
 }
 
@@ -133,7 +141,8 @@ pub fn Scene.place(
 ) -> Placement {
   ellipse = @speech.ellipse_at(center)
   var score = Score {}, aim: tails.Aim? = none
-  if bears_tail { aim = @target.aim_from(page, ellipse) }
+  halo = @judged_by.map(style => blemishes.halo(ellipse, style))
+  if bears_tail { aim = @target.aim_from(page, ellipse, halo) }
   if aim is some(tails.Aim { length, shortfall, .. }) {
     score.cost = length
       + stubbiness_cost * max(2.0 * F64(page.style.tail_width) - length, 0.0)
@@ -148,18 +157,11 @@ pub fn Scene.place(
     score.add_gap(face.signed_gap_to(ellipse, :outside, wanted), wanted)
   }
 
-  for inset in @insets {
-    width = inset.signed_gap_to(ellipse, :outside, wanted)
-    if width < min_gap and inset.outline.is_touched_by(:ellipse(ellipse)) {
-      score.add_blemish(-width)
-    }
-
-    // A panel that's only next to this one is never nearer than the border, so it costs nothing.
-    score.cost += crowding_cost * max(room - max(width, 0.0) - gaps.usual_precision, 0.0)
-  }
-
+  @score_insets(edit score, :ellipse(ellipse), room)
+  for speaker in @speakers { score.add_cover(ellipse, speaker) }
   if aim?.tail is some(tail) {
     @score_clearance(edit score, tail.shape(), min(wanted / 2.0, F64(page.style.tail_gap) / 3.0))
+    if halo is some(outer) { score.add_cover(outer, tail.tip) }
   } else if aim is some(blocked) {
     score.add_fault(max(3.0 - blocked.length, 0.0))
   }
@@ -187,8 +189,33 @@ pub fn Scene.place(
 }
 
 fn Scene.score_clearance(self, edit score: Score, shape: Shape, wanted: F64) {
-  score.add_gap(@border.gap_to(shape, wanted), wanted)
+  room = @border.gap_to(shape, wanted)
+  score.add_gap(room, wanted)
   for face in @faces { score.add_gap(face.gap_to(shape, wanted), wanted) }
+  @score_insets(edit score, shape, room)
+}
+
+// `room` is the shape's gap to the border, or the gap that it would like if that's less.
+fn Scene.score_insets(self, edit score: Score, shape: Shape, room: F64) {
+  for inset in @insets {
+    enough = max(room, min_gap)
+    if F64(shape.bounds().gap_to(inset.bounds)) >= enough { continue }
+    width = match shape {
+      :ellipse(ellipse) => inset.signed_gap_to(ellipse, :outside, enough)
+      else => inset.gap_to(shape, enough)
+    }
+
+    if inset.outline.is_touched_by(shape) { score.add_blemish(-width) }
+
+    // A panel that's only next to this one is never nearer than the border, so it costs nothing.
+    score.cost += crowding_cost * max(room - max(width, 0.0) - gaps.usual_precision, 0.0)
+  }
+}
+
+// It's a blemish if the ellipse covers the point.
+fn Score.add_cover(edit self, ellipse: Ellipse, point: Point) {
+  if not ellipse.contains(point) { return }
+  @add_blemish(-gaps.between(:ellipse(ellipse), geometry.segment(point, point), 0.0).width)
 }
 
 // Balloons `are_adjacent` if no speech comes between them.

@@ -4,7 +4,7 @@ import vectors { vec2 }
 import ./gaps { Vector, nearest_point, vector }
 import ./geometry { Ellipse, Point }
 import ./outline { Outline }
-import ./page { Page, Speech, Style }
+import ./page { Page, Speech, Style, min_detail }
 import ./rules { Link, Tail }
 import ./verify
 
@@ -25,14 +25,22 @@ pub data Aim {
   shortfall: F64,  // From the tip to the speaker.
 }
 
-pub fn Target.aim_from(self, page: Page, ellipse: Ellipse) -> Aim {
+// A tail that would end in or near `halo` stops closer than usual, to get as far again beyond it.
+pub fn Target.aim_from(self, page: Page, ellipse: Ellipse, halo: Ellipse? = none) -> Aim {
   center = vector(ellipse.center)
   path = vector(@speaker) - center
   direction = path.normalize() else vec2(0.0, 1.0)
 
   // Half of the allowed gap leaves room to round the tip either way.
-  reach = path.length() * @open_fraction(center, path) - F64(page.style.tail_gap) / 2.0
-  length = reach - radius_along(ellipse, direction)
+  open = path.length() * @open_fraction(center, path)
+  rim = radius_along(ellipse, direction)
+  var reach = open - F64(page.style.tail_gap) / 2.0
+  if halo is some(outer) {
+    ample = 2.0 * radius_along(outer, direction) - rim
+    reach = ample.clamp(reach, open - F64(min_detail) / 2.0)
+  }
+
+  length = reach - rim
   var tail = pointing(ellipse, direction, reach, page.style)
   if length <= 0.0 or (tail is some(drawn) and not verify.is_attached(page, ellipse, drawn)) {
     tail = none
