@@ -30,7 +30,7 @@
 - `spacing` is a wish. In a tight panel, balloons come closer than that, but never touch.
 - If the search fails in a panel, it tries again with any `spacing`, `tail_width` or `tail_gap` that's above its default cut down to that. But before it narrows the panel's tails, it tries them at full width with no `spacing` and a `tail_gap` of 4.
 - The search also prefers a tail that's at least twice as long as `tail_width`, a tip near the mouth, a balloon above its speaker, and one that keeps `spacing` from an inset.
-- To avoid a blemish, the search lengthens tails, gives up `spacing`, and lets a tail stop as little as 2 units short. Of layouts with blemishes, it takes one with the fewest warnings.
+- To avoid a blemish, the search lengthens tails, gives up `spacing`, and lets a tail stop anywhere from 2 units short to nearly all of `tail_gap`. Of layouts with blemishes, it takes one with the fewest warnings.
 - The search favors short links, about as wide as a tail's base. It never joins speeches itself.
 - `check` rejects a balloon that has evidence for a tail or a link that it doesn't have, even an empty list.
 - A face is protected from the balloons of every panel, and balloons of overlapping panels keep clear of each other.

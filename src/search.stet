@@ -11,9 +11,6 @@ const attempts_per_round = 16
 // How many times an attempt moves each balloon. A round only runs if those before it all failed.
 const moves_by_round = [1_500, 3_000, 6_000, 12_000]
 
-// The same for polishing, where a round only runs if those before it left a blemish.
-const polishing_moves = [1_500, 3_000, 6_000]
-
 // The price of a unit of a fault's depth, in units of tail length.
 const first_price = 2.0
 const last_price = 300.0
@@ -77,18 +74,31 @@ pub fn search_in_style(page: Page, neighbors: [Placement] = []) -> Attempt {
 // gave up or that an inset takes. Returns none if there's nothing to gain.
 pub fn polish(page: Page, found: Attempt, neighbors: [Placement]) -> Attempt? {
   scenes = page.speeches.map(speech => Scene.fussy(page, speech, neighbors))
-  var restyled = Page { ..page, style: Style { ..found.style, spacing: page.style.spacing } }
+  styles = styles_to_polish_in(Style { ..found.style, spacing: page.style.spacing })
+  var restyled = Page { ..page, style: styles[0] }
   var best = rescored(restyled, scenes, found.placements)
   if best.score.blemishes == 0 and (best.score.cost - found.score.cost).abs() < 0.01 { return none }
 
-  for round, moves in polishing_moves {
-    attempt = run_round(restyled, scenes, round, moves, best.placements)
+  // A later round asks for less, so its costs don't compare, and it has to remove a blemish.
+  for round, style in styles {
+    restyled.style = style
+    attempt = run_round(restyled, scenes, round, moves_by_round[round], best.placements)
     if round == 0 or rank(attempt.score).0 < rank(best.score).0 { best = attempt }
-    if rank(best.score).0 == 0 { break }
-    restyled.style.spacing = min(page.style.spacing, Style {}.spacing)
+    if best.score.faults == 0 and best.score.blemishes == 0 { break }
   }
 
   best
+}
+
+// The second gives up some spacing. A tail usually stops short by half of `tail_gap`, and in the
+// third it uses all but a unit of it, which may keep it off an inset.
+fn styles_to_polish_in(style: Style) -> [Style; 3] {
+  closer = Style { ..style, spacing: min(style.spacing, Style {}.spacing) }
+  [
+    style,
+    closer,
+    Style { ..closer, tail_gap: min(2 * (style.tail_gap - 1), geometry.max_coordinate) },
+  ]
 }
 
 fn rescored(page: Page, scenes: [Scene], placements: [Placement]) -> Attempt {

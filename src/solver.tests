@@ -287,3 +287,15 @@ test "a host's tail keeps off its inset" {
   host = panel(rectangle(0, 0, 600, 400), [said("a", 1, (700, 300))])
   expect blemishes_in(page_of([host, panel(rectangle(400, 150, 590, 390), [])])) == []
 }
+
+test "a tail stops as far short as it may, if its speaker is just under an inset" {
+  host = panel(rectangle(0, 0, 600, 400), [said("a", 1, (410, 300))])
+  expect blemishes_in(page_of([host, panel(rectangle(400, 150, 590, 390), [])])) == []
+}
+
+test "a blemish that can't be avoided doesn't bring others with it" {
+  speeches = [said("a", 1, (300, 200)), said("b", 2, (300, 280))]
+  page =
+    page_of([panel(rectangle(0, 0, 600, 400), speeches), panel(rectangle(280, 260, 320, 300), [])])
+  expect blemishes_in(page) == [:covers_inset(1, :tail, 1)]
+}
