@@ -1,7 +1,7 @@
 # Notes
 
 ## Open questions about the spec
-- **Should `solve` narrow a panel's tails to avoid a blemish?** It doesn't. It narrows them only where it finds no layout otherwise, since a tail that's all outline has to be redone too, and would get no warning.
+- **Should `solve` narrow a tail to avoid a blemish?** It doesn't. It narrows tails only where it finds no layout otherwise, since a tail that's all outline has to be redone too, and would get no warning.
 - **What's the area of a panel whose outline crosses itself?** We use the usual formula for a polygon, so a part that the outline runs around twice counts twice, and a loop that runs the other way is taken off. Such a panel may be taken for an inset, or missed as one. Any other outline gets its true area.
 
 ## Rules that must always hold
@@ -28,7 +28,7 @@
 - Panels are read as they're listed, wherever they are on the page.
 - A page always gets the same report. The search's effort is counted in steps, and not in time.
 - `spacing` is a wish. In a tight panel, balloons come closer than that, but never touch.
-- If the search fails in a panel, it tries again with any `spacing`, `tail_width` or `tail_gap` that's above its default cut down to that. But before it narrows the panel's tails, it tries them at full width with no `spacing` and a `tail_gap` of 4.
+- If the search fails in a panel, it tries again with any `spacing`, `tail_width` or `tail_gap` that's above its default cut down to that. But before it narrows the panel's tails, it tries them at full width with no `spacing` and a `tail_gap` of 4. Afterwards it widens each tail or link that has the room where it is.
 - The search also prefers a tail that's at least twice as long as `tail_width`, a tip near the mouth, a balloon above its speaker, and one that keeps `spacing` from an inset.
 - To avoid a blemish, the search lengthens tails, gives up `spacing`, and lets a tail stop anywhere from 2 units short to nearly all of `tail_gap`. Of layouts with blemishes, it takes one with the fewest warnings.
 - The search favors short links, about as wide as a tail's base. It never joins speeches itself.

@@ -70,14 +70,17 @@ pub fn search_in_style(page: Page, neighbors: [Placement] = []) -> Attempt {
   attempts.min_by(attempt => rank(attempt.score)) else panic("there's at least one round")
 }
 
-// Looks for a layout with fewer blemishes than the one that was found, and with any spacing that it
-// gave up or that an inset takes. Returns none if there's nothing to gain.
+// Looks for a layout with fewer blemishes than the one that was found, and wins back what it can of
+// the page's style. Returns none if there's nothing to gain.
 pub fn polish(page: Page, found: Attempt, neighbors: [Placement]) -> Attempt? {
   scenes = page.speeches.map(speech => Scene.fussy(page, speech, neighbors))
   styles = styles_to_polish_in(Style { ..found.style, spacing: page.style.spacing })
   var restyled = Page { ..page, style: styles[0] }
   var best = rescored(restyled, scenes, found.placements)
-  if best.score.blemishes == 0 and (best.score.cost - found.score.cost).abs() < 0.01 { return none }
+
+  // The cost changes if a balloon is close to an inset, or has a tail that's nearly too short.
+  has_same_cost = (best.score.cost - found.score.cost).abs() < 0.01
+  if found.style == page.style and best.score.blemishes == 0 and has_same_cost { return none }
 
   // A later round asks for less, so its costs don't compare, and it has to remove a blemish.
   for round, style in styles {
@@ -87,7 +90,21 @@ pub fn polish(page: Page, found: Attempt, neighbors: [Placement]) -> Attempt? {
     if best.score.faults == 0 and best.score.blemishes == 0 { break }
   }
 
-  best
+  widened(page, scenes, best)
+}
+
+// A search narrows all of its tails and links or none, so this restores each that has the room.
+fn widened(page: Page, scenes: [Scene], take attempt: Attempt) -> Attempt {
+  if attempt.style.tail_width == page.style.tail_width { return attempt }
+  wide = Page { ..page, style: Style { ..attempt.style, tail_width: page.style.tail_width } }
+  var placements = take attempt.placements
+  for index, wider in rescored(wide, scenes, placements).placements {
+    narrow = replace(edit placements[index], wider)
+    score = score_run(wide, placements, Run { start: index, end: index + 1 })
+    if score.faults > 0 or score.blemishes > narrow.score.blemishes { placements[index] = narrow }
+  }
+
+  Attempt { score: score_all(wide, placements), placements, style: wide.style }
 }
 
 // The second gives up some spacing. A tail usually stops short by half of `tail_gap`, and in the

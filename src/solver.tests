@@ -299,3 +299,15 @@ test "a blemish that can't be avoided doesn't bring others with it" {
     page_of([panel(rectangle(0, 0, 600, 400), speeches), panel(rectangle(280, 260, 320, 300), [])])
   expect blemishes_in(page) == [:covers_inset(1, :tail, 1)]
 }
+
+test "where one print tail has to be narrowed, the panel's others aren't" {
+  set_time_limit(120s)
+
+  // The first speaker can only be reached down a slit between two faces.
+  speeches = [said("a", 1, (150, 380)), said("b", 2, (800, 380))]
+  faces = [rectangle(0, 140, 138, 400), rectangle(162, 140, 500, 400)]
+  source = in_print(page_text([panel(rectangle(0, 0, 1000, 400), speeches)], faces[..]))
+  bases = solved(page_file.parse(source)).filter_map(balloon => balloon.tail?.base)
+  expect bases[0][0].distance_squared(bases[0][1]) <= 16 * 16
+  expect bases[1][0].distance_squared(bases[1][1]) >= 56 * 56
+}
