@@ -3,7 +3,7 @@
 // Shapes have whole coordinates, but the claims are about every Spot in them, however fine.
 import json { Json }
 
-part proofs/geometry
+part proofs/geometry, proofs/contact
 
 // These ranges keep every exact test within an i128.
 pub const max_coordinate = 1_000_000
@@ -124,6 +124,31 @@ pub spec fn line_meets(from: Point, to: Point, shape: Shape) -> Bool {
 
 pub spec fn Spot.is_before(self, line: Line) -> Bool { line.a * @x + line.b * @y < line.c * @scale }
 
+// A Line whose numbers have no limit.
+pub spec data Cut { a: Int, b: Int, c: Int }
+
+pub spec fn Cut.has_before(self, spot: Spot) -> Bool { @a * spot.x + @b * spot.y < @c * spot.scale }
+
+pub spec fn Cut.parts(self, shape: Shape, from: Point, to: Point) -> Bool {
+  not @has_before(from.spot()) and not @has_before(to.spot()) and every spot: Spot {
+    if shape.covers(spot) { @has_before(spot) }
+  }
+}
+
+// Some line has all of the shape before it, and neither end of the segment.
+pub spec fn is_cut_off(shape: Shape, from: Point, to: Point) -> Bool {
+  any cut: Cut { cut.parts(shape, from, to) }
+}
+
+// The shapes of a valid layout are all like this.
+pub spec fn Shape.is_solid(self) -> Bool {
+  match self {
+    :ellipse(_) => true
+    :triangle(Triangle { a, b, c }) => turn(a, b, c) != 0
+    :quadrilateral(quadrilateral) => quadrilateral.is_convex()
+  }
+}
+
 pub fn squared(n: Int) -> i128 { i128(n) * n }
 
 pub fn Point.distance_squared(self, other: Point) -> Int {
@@ -174,25 +199,34 @@ pub fn Ellipse.contains(self, point: Point) -> Bool {
   squared((point.x - @center.x) * @ry) + squared((point.y - @center.y) * @rx) <= squared(@rx * @ry)
 }
 
-// Whether the segment shares a point with the shape. A triangle has to have some area, and a
-// quadrilateral has to be convex, as they do in a valid layout.
+// Whether the segment shares a point with the shape.
 pub fn Shape.meets(self, from: Point, to: Point) -> Bool {
-  match self {
-    :ellipse(ellipse) => ellipse.meets(from, to)
-    :triangle(Triangle { a, b, c }) => Quadrilateral { a, b, c, d: c }.meets(from, to)
-    :quadrilateral(quadrilateral) => quadrilateral.meets(from, to)
+  claim if result and @is_solid() { not are_apart(self, segment(from, to)) }
+  claim if not result { is_cut_off(self, from, to) }
+
+  corners = match self {
+    :ellipse(ellipse) => return ellipse.meets(from, to)
+    :triangle(Triangle { a, b, c }) => Quadrilateral { a, b, c, d: c }
+    :quadrilateral(quadrilateral) => quadrilateral
   }
+
+  proof polygon_contact(self, corners, from, to)
+  corners.meets(from, to)
 }
 
 // Stretch the page until the ellipse is a disc. The segment's nearest point to the center is then
 // one of its ends, or the foot of the perpendicular, which is `along / whole` of the way down it.
 fn Ellipse.meets(self, from: Point, to: Point) -> Bool {
-  if @contains(from) or @contains(to) { return true }
+  claim if result { not are_apart(:ellipse(self), segment(from, to)) }
+  claim if not result { is_cut_off(:ellipse(self), from, to) }
 
   (dx, dy) = ((to.x - from.x) * @ry, (to.y - from.y) * @rx)
   whole = squared(dx) + squared(dy)
   along = i128((@center.x - from.x) * @ry) * dx + i128((@center.y - from.y) * @rx) * dy
-  0 < along < whole and squared(turn(from, to, @center)) <= whole
+  proof ellipse_contact(self, from, to, along, whole)
+  @contains(from)
+    or @contains(to)
+    or (0 < along < whole and squared(turn(from, to, @center)) <= whole)
 }
 
 // Convex shapes that don't meet are parted by a line that runs along a side of one of them.

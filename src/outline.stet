@@ -1,5 +1,5 @@
 // The outlines of panels and faces. They may be concave, and may run in either direction.
-import ./geometry { Bounds, Distance, Line, Point, Shape, Spot, segment }
+import ./geometry { Bounds, Cut, Distance, Line, Point, Shape, Spot, segment }
 
 part proofs/outline
 
@@ -109,15 +109,23 @@ pub fn Outline.confirms_side(self, side: Side, shape: Shape, lines: [Line]) -> B
     if not lines.any(line => line.separates(shape, @edge(index))) { return false }
   }
 
-  proof stays_on_one_side(self, shape, lines)
+  proof lines_fence(self, shape, lines)
+  proof stays_on_one_side(self, shape)
   @side_of(shape.anchor()) == side
 }
 
 // Whether the shape covers or touches the outline, or what's inside it. This needs no evidence.
 pub fn Outline.is_touched_by(self, shape: Shape) -> Bool {
+  claim if shape.is_solid() { result == not @has_on_side(:outside, shape) }
+
   for index, corner in @corners {
+    invariant is_fenced(self, shape, index)
+    invariant every done in 0..index { geometry.are_apart(shape, @edge(done)) }
+
     if shape.meets(corner, @corner_after(index)) { return true }
+    proof geometry.cut_off_is_apart(shape, corner, @corner_after(index))
   }
 
+  proof stays_on_one_side(self, shape)
   @side_of(shape.anchor()) == :inside
 }

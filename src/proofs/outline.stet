@@ -5,9 +5,24 @@
 // where it began, so it enters as often as it leaves, and the two rays' totals are equal.
 part of outline
 
-spec fn is_fenced(outline: Outline, shape: Shape, lines: [Line], count: Int) -> Bool {
+spec fn is_fenced(outline: Outline, shape: Shape, count: Int) -> Bool {
   count <= outline.corners.size and every index in 0..count {
+    geometry.is_cut_off(shape, outline.corners[index], outline.corner_after(index))
+  }
+}
+
+proof fn lines_fence(outline: Outline, shape: Shape, lines: [Line]) {
+  require every index in 0..outline.corners.size {
     any line in lines { line.separates(shape, outline.edge(index)) }
+  }
+
+  claim every index in 0..outline.corners.size {
+    geometry.is_cut_off(shape, outline.corners[index], outline.corner_after(index))
+  } by {
+    if lines.first_where(each_line => each_line.separates(shape, outline.edge(index)))
+        is some(line) {
+      geometry.line_cuts_off(shape, line, outline.corners[index], outline.corner_after(index))
+    }
   }
 }
 
@@ -39,51 +54,49 @@ spec fn magnified(spot: Spot, factor: Int) -> Vector {
   Vector { x: spot.x * factor, y: spot.y * factor }
 }
 
-proof fn stays_on_one_side(outline: Outline, shape: Shape, lines: [Line]) {
-  require is_fenced(outline, shape, lines, outline.corners.size)
+proof fn stays_on_one_side(outline: Outline, shape: Shape) {
+  require is_fenced(outline, shape, outline.corners.size)
   claim every spot: Spot {
     if shape.covers(spot) {
       outline.side_of_spot(spot) == outline.side_of_spot(shape.anchor().spot())
     }
   } by {
-    crossings_differ(outline, shape, lines, spot, shape.anchor().spot(), outline.corners.size)
+    crossings_differ(outline, shape, spot, shape.anchor().spot(), outline.corners.size)
   }
 }
 
-proof fn crossings_differ(
-  outline: Outline,
-  shape: Shape,
-  lines: [Line],
-  p: Spot,
-  q: Spot,
-  count: Int,
-) {
-  require is_fenced(outline, shape, lines, outline.corners.size), shape.covers(p), shape.covers(q)
+proof fn crossings_differ(outline: Outline, shape: Shape, p: Spot, q: Spot, count: Int) {
+  require is_fenced(outline, shape, outline.corners.size), shape.covers(p), shape.covers(q)
   require 1 <= count <= outline.corners.size
   claim outline.crossings(p, count) - outline.crossings(q, count)
     == in_spots_strip(p, q, outline.corner_after(count - 1))
       - in_spots_strip(p, q, outline.corners[0])
   decreases count
 
-  if count > 1 { crossings_differ(outline, shape, lines, p, q, count - 1) }
-  if lines.first_where(each_line => each_line.separates(shape, outline.edge(count - 1)))
-      is some(line) {
-    geometry.all_before(shape, line)
-    edge_between_spots(p, q, outline.corners[count - 1], outline.corner_after(count - 1), line)
+  if count > 1 { crossings_differ(outline, shape, p, q, count - 1) }
+  (from, to) = (outline.corners[count - 1], outline.corner_after(count - 1))
+  prove every cut: Cut {
+    if cut.parts(shape, from, to) { balances(p, q, from, to) }
+  } by {
+    edge_between_spots(p, q, from, to, cut)
   }
 }
 
-proof fn edge_between_spots(p: Spot, q: Spot, from: Point, to: Point, line: Line) {
-  require p.scale > 0, q.scale > 0, p.is_before(line), q.is_before(line)
-  require not from.spot().is_before(line), not to.spot().is_before(line)
-  claim crossing(seen_from(p, from), seen_from(p, to))
-      - crossing(seen_from(q, from), seen_from(q, to))
+// The edge enters or leaves the strip just as it crosses the rays.
+spec fn balances(p: Spot, q: Spot, from: Point, to: Point) -> Bool {
+  crossing(seen_from(p, from), seen_from(p, to)) - crossing(seen_from(q, from), seen_from(q, to))
     == in_spots_strip(p, q, to) - in_spots_strip(p, q, from)
+}
+
+proof fn edge_between_spots(p: Spot, q: Spot, from: Point, to: Point, cut: Cut) {
+  require p.scale > 0, q.scale > 0, cut.has_before(p), cut.has_before(q)
+  require not cut.has_before(from.spot()), not cut.has_before(to.spot())
+  claim balances(p, q, from, to)
 
   scale = p.scale * q.scale
   (big_p, big_q) = (magnified(p, q.scale), magnified(q, p.scale))
   (a, b) = (magnified(from.spot(), scale), magnified(to.spot(), scale))
-  edge_between_rays(big_p, big_q, a, b, Vector { x: line.a, y: line.b }, line.c * scale)
+  edge_between_rays(big_p, big_q, a, b, Vector { x: cut.a, y: cut.b }, cut.c * scale)
   magnifying_keeps_crossing(
     seen_from(p, from),
     seen_from(p, to),
