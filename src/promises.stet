@@ -3,6 +3,7 @@
 // `rules.is_valid` shares helpers with the code that checks it, such as `Tail.shape`,
 // `Outline.edge` and `reads_before`. These lemmas start again from the numbers in the files, so
 // that a slip in one of those helpers, or a rule that's dropped, leaves a lemma unproved.
+import ./blemishes
 import ./geometry { Ellipse, Point, Quadrilateral, Spot, Triangle }
 import ./outline { Outline }
 import ./page { Page, text_fits }
@@ -211,4 +212,35 @@ pub proof fn tails_point_at_speakers(page: Page, layout: [Balloon], i: Size, tai
   claim any spot: Spot {
     is_between(spot, center, speaker) and tail.tip.is_within(1, spot)
   }
+}
+
+// With no warning, nothing is drawn on a smaller panel or its border.
+pub proof fn no_inset_is_covered_unannounced(
+  page: Page,
+  layout: [Balloon],
+  i: Size,
+  at: Size,
+  spot: Spot,
+) {
+  require is_valid(page, layout), i < layout.size, at < page.panels.size, inks(layout[i], spot)
+
+  spec inset = page.panels[at].outline
+
+  require inset.double_area() < page.speeches[i].panel.outline.double_area()
+
+  claim if blemishes.find(page, layout).is_empty() {
+    inset.side_of_spot(spot) == :outside and not is_on_line(spot, inset)
+  }
+
+  found = blemishes.find(page, layout)
+  part: rules.Part = if layout[i].ellipse.covers(spot) {
+    :ellipse
+  } else if tail_inks(layout[i], spot) {
+    :tail
+  } else {
+    :link
+  }
+
+  prove found.has(:covers_inset(i, part, at))
+    == blemishes.Blemish.covers_inset(i, part, at).is_in(page, layout)
 }

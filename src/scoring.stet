@@ -141,7 +141,7 @@ pub fn Scene.place(
 ) -> Placement {
   ellipse = @speech.ellipse_at(center)
   var score = Score {}, aim: tails.Aim? = none
-  halo = @judged_by.map(style => blemishes.halo(ellipse, style))
+  halo = @judged_by.map(style => blemishes.halo(@speech, center, style))
   if bears_tail { aim = @target.aim_from(page, ellipse, halo) }
   if aim is some(tails.Aim { length, shortfall, .. }) {
     score.cost = length
