@@ -125,7 +125,6 @@ fn covered_insets(page: Page, layout: [Balloon], index: Size, part: Part) -> Lis
   }
 
   shape = layout[index].shape(part) else return []
-  prove if rules.is_valid(page, layout) { shape.is_solid() }
   var found = List<Blemish>()
   for at, panel in page.panels {
     invariant if shape.is_solid() {

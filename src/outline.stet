@@ -119,9 +119,6 @@ pub fn Outline.is_touched_by(self, shape: Shape) -> Bool {
   claim if shape.is_solid() { result == not @has_on_side(:outside, shape) }
 
   for index, corner in @corners {
-    invariant is_fenced(self, shape, index)
-    invariant every done in 0..index { geometry.are_apart(shape, @edge(done)) }
-
     if shape.meets(corner, @corner_after(index)) { return true }
     proof geometry.cut_off_is_apart(shape, corner, @corner_after(index))
   }

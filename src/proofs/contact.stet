@@ -46,7 +46,6 @@ proof fn shares_a_blend(shape: Shape, from: Point, from_weight: Int, to: Point, 
     Weights { a: from_weight, b: to_weight, c: 0 },
     spot,
   )
-  prove if shape.covers(spot) { segment(from, to).covers(spot) }
 }
 
 // The line that's parallel to pq, and goes through `through`. Lower turns from pq are before it.
@@ -79,15 +78,12 @@ proof fn ellipse_contact(ellipse: Ellipse, from: Point, to: Point, along: Int, w
     end_is_nearest(ellipse, from, to)
   } else if along >= whole {
     prove ellipse.dot(to, ellipse.center, from) == whole - along
-    end_is_nearest(ellipse, to, from)
+    end_is_nearest(ellipse, to, from)  // This is the case above, seen from the other end.
   } else if meets {
     foot_is_covered(ellipse, from, to, along, whole)
-    shares_a_blend(shape, from, whole - along, to, along)
+    shares_a_blend(shape, from, whole - along, to, along)  // The foot is the shared spot.
   } else {
-    line = parallel(from, to, from)
-    prove line.excess(ellipse.center) == turn(from, to, ellipse.center)
-    prove line.spread_squared(ellipse) == whole
-    line_misses(ellipse, line, from, to)
+    line_misses(ellipse, parallel(from, to, from), from, to)
   }
 }
 
@@ -132,9 +128,6 @@ proof fn foot_is_within(
   require dx * y - dy * x == area * radius, square(area) <= whole
   claim square(along * dx - whole * x) + square(along * dy - whole * y) <= square(radius * whole)
 
-  prove square(along * dx - whole * x) + square(along * dy - whole * y)
-    == square(dx * y - dy * x) * whole
-
   mul_monotonic(square(area), whole, square(radius) * whole)
 }
 
@@ -158,8 +151,6 @@ proof fn end_is_nearest(ellipse: Ellipse, near: Point, far: Point) {
       spot.scale,
     )
   }
-
-  prove cut.parts(:ellipse(ellipse), near, far) and cut.parts(:ellipse(ellipse), far, near)
 }
 
 // A spot in a disc is less far along (x, y) than that point itself, which is outside it.
@@ -171,7 +162,6 @@ proof fn falls_short(x: Int, y: Int, spot_x: Int, spot_y: Int, radius: Int, scal
   prove square(x * scale - spot_x) + square(y * scale - spot_y) >= 0
 
   mul_monotonic(square(radius) + 1, square(x) + square(y), square(scale))
-  prove (x * spot_x + y * spot_y) * scale < (square(x) + square(y)) * scale * scale
 }
 
 proof fn parted_is_cut_off(
@@ -244,7 +234,6 @@ proof fn unparted_shares_a_spot(
   prove from == to or turn(from, to, p) < turn(from, to, q)
   s = if from == to { 1 } else { max(-turn(p, q, to), 0) }
   t = max(turn(p, q, from), 0)
-  prove s + t > 0
 
   is_within_side(corners, way, a, b, p, q, from, s, to, t)
   is_within_side(corners, way, b, c, p, q, from, s, to, t)
@@ -267,11 +256,6 @@ proof fn not_all_in_line(a: Point, b: Point, c: Point, from: Point, to: Point) {
   spec at_c = turn(from, to, c)
 
   claim if at_a == 0 and at_b == 0 and at_c == 0 { from == to or turn(a, b, c) == 0 }
-
-  prove turn(a, b, c) * (to.x - from.x)
-    == at_a * (c.x - b.x) + at_b * (a.x - c.x) + at_c * (b.x - a.x)
-  prove turn(a, b, c) * (to.y - from.y)
-    == at_a * (c.y - b.y) + at_b * (a.y - c.y) + at_c * (b.y - a.y)
 }
 
 spec fn Quadrilateral.is_within(self, way: Int, start: Point, end: Point) -> Bool {
