@@ -205,7 +205,12 @@ fn Scene.score_insets(self, edit score: Score, shape: Shape, room: F64) {
       else => inset.gap_to(shape, enough)
     }
 
-    if inset.outline.is_touched_by(shape) { score.add_blemish(-width) }
+    // A tail has to reach a speaker who's under the inset. A price on how far it reaches in would
+    // only pull the balloon in after it.
+    if inset.outline.is_touched_by(shape) {
+      has_to = shape is :triangle(_) and inset.outline.side_of(@speech.speaker) == :inside
+      score.add_blemish(if has_to { 0.0 } else { -width })
+    }
 
     // A panel that's only next to this one is never nearer than the border, so it costs nothing.
     score.cost += crowding_cost * max(room - max(width, 0.0) - gaps.usual_precision, 0.0)

@@ -10,7 +10,7 @@ from random import Random
 
 from audit import audit
 from blemishes import warnings
-from trials import box, joined, run, speech, verdict_on
+from trials import box, joined, run, speech, strip, verdict_on
 
 PRINT = {"padding": 16, "spacing": 32, "tail_width": 64, "tail_gap": 48, "outline_width": 8}
 
@@ -74,6 +74,12 @@ def count_clean(make):
     return count
 
 
-if __name__ == "__main__":
-    for make in (huddle, squeeze, host):
-        assert count_clean(make) >= 10, make.__name__
+for make in (huddle, squeeze, host):
+    assert count_clean(make) >= 10, make.__name__
+
+# All the speakers are under the inset. Their tails have to cover it, but their balloons don't.
+buried = strip(Random(0), panels=1, speeches=20, side=2500)
+buried["panels"].append({"outline": box(0, 1400, 2500, 2200), "speeches": []})
+assert verdict_on(buried) == "solved"
+lines = warnings(buried, json.loads(Path("report.json").read_text()))
+assert lines == [f'balloons: warning: the tail of "s{turn}" covers panel 2' for turn in range(20)], lines
