@@ -49,8 +49,8 @@ def box(left, top, right, bottom):
     return [[left, top], [right, top], [right, bottom], [left, bottom]]
 
 
-def speech(turn, width, height, speaker):
-    return {"id": f"s{turn}", "turn": turn, "width": width, "height": height, "speaker": speaker}
+def speech(turn, width, height, speaker, **more):
+    return {"id": f"s{turn}", "turn": turn, "width": width, "height": height, "speaker": speaker} | more
 
 
 def strip(rng, panels, speeches, side, corners=10):
