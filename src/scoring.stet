@@ -5,6 +5,7 @@ import ./geometry { Bounds, Ellipse, Point, Shape }
 import ./outline { Outline, Side }
 import ./page { Direction, Page, Speech, Style }
 import ./rules { Link, Tail }
+import ./sizes { Sizes }
 import ./tails { Target }
 
 // A narrower gap counts as a touch, since it might be an error of rounding.
@@ -92,7 +93,7 @@ pub type Scene {
   faces: List<Obstacle>,
   neighbors: List<Placement>,
 
-  // Only a fussy scene has these. `judged_by` is the page's own style, whichever is being tried.
+  // Only a fussy scene has these.
   insets: List<Obstacle> = [],
   speakers: List<Point> = [],
   judged_by: Style? = none,
@@ -129,12 +130,13 @@ pub fn Scene.fussy(page: Page, speech: Speech, neighbors: [Placement] = []) -> S
 pub fn Scene.panel_bounds(self) -> Bounds { @border.bounds }
 
 // The space that a balloon would like around it. A tail or a link makes do with half.
-fn spacing(page: Page) -> F64 { F64(page.style.spacing) + 2.0 * min_gap }
+fn spacing(sizes: Sizes) -> F64 { F64(sizes.spacing) + 2.0 * min_gap }
 
 // `joined_to` is the previous balloon's ellipse, if the speech is joined.
 pub fn Scene.place(
   self,
   page: Page,
+  sizes: Sizes,
   center: Point,
   bears_tail: Bool = true,
   joined_to: Ellipse? = none,
@@ -142,15 +144,15 @@ pub fn Scene.place(
   ellipse = @speech.ellipse_at(center)
   var score = Score {}, aim: tails.Aim? = none
   halo = @judged_by.map(style => blemishes.halo(@speech, center, style))
-  if bears_tail { aim = @target.aim_from(page, ellipse, halo) }
+  if bears_tail { aim = @target.aim_from(page, sizes, ellipse, halo) }
   if aim is some(tails.Aim { length, shortfall, .. }) {
     score.cost = length
-      + stubbiness_cost * max(2.0 * F64(page.style.tail_width) - length, 0.0)
+      + stubbiness_cost * max(2.0 * F64(sizes.tail_width) - length, 0.0)
       + shortfall_cost * shortfall
   }
 
   score.cost += lowness_cost * F64(max(ellipse.bottom() - @speech.speaker.y, 0))
-  wanted = spacing(page)
+  wanted = spacing(sizes)
   room = @border.signed_gap_to(ellipse, :inside, wanted)
   score.add_gap(room, wanted)
   for face in @faces {
@@ -160,13 +162,13 @@ pub fn Scene.place(
   @score_insets(edit score, :ellipse(ellipse), room)
   for speaker in @speakers { score.add_cover(ellipse, speaker) }
   if aim?.tail is some(tail) {
-    @score_clearance(edit score, tail.shape(), min(wanted / 2.0, F64(page.style.tail_gap) / 3.0))
+    @score_clearance(edit score, tail.shape(), min(wanted / 2.0, 2.0 * sizes.stop_short() / 3.0))
     if halo is some(outer) { score.add_cover(outer, tail.tip) }
   } else if aim is some(blocked) {
     score.add_fault(max(3.0 - blocked.length, 0.0))
   }
 
-  bridge = joined_to.map(previous => tails.bridge(page, previous, ellipse))
+  bridge = joined_to.map(previous => tails.bridge(page, sizes, previous, ellipse))
   if bridge is some(bridged) { score.cost += link_cost * max(bridged.length, 0.0) }
   if bridge?.link is some(link) {
     @score_clearance(edit score, link.shape(), wanted / 2.0)
@@ -184,7 +186,10 @@ pub fn Scene.place(
     score,
   }
 
-  for neighbor in @neighbors { placement.score.add(score_pair(page, neighbor, placement)) }
+  for neighbor in @neighbors {
+    placement.score.add(score_pair(page, sizes, neighbor, placement))
+  }
+
   placement
 }
 
@@ -226,12 +231,13 @@ fn Score.add_cover(edit self, ellipse: Ellipse, point: Point) {
 // Balloons `are_adjacent` if no speech comes between them.
 pub fn score_pair(
   page: Page,
+  sizes: Sizes,
   earlier: Placement,
   later: Placement,
   are_adjacent: Bool = false,
 ) -> Score {
   var score = Score {}
-  wanted = spacing(page)
+  wanted = spacing(sizes)
   score.add_pair(:ellipse(earlier.ellipse), :ellipse(later.ellipse), wanted)
   if earlier.tail is some(tail) {
     score.add_pair(tail.shape(), :ellipse(later.ellipse), wanted / 2.0)

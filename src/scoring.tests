@@ -8,7 +8,7 @@ fn duet() -> Page {
 }
 
 fn placed(index: Size, x: Coordinate, y: Coordinate) -> Placement {
-  Scene(duet(), duet().speeches[index]).place(duet(), Point(x, y))
+  Scene(duet(), duet().speeches[index]).place(duet(), Sizes(duet().style), Point(x, y))
 }
 
 test "a shorter tail costs less, until it's a stub" {
@@ -23,8 +23,8 @@ test "a fault is deeper the further that a balloon is out of its panel" {
 }
 
 test "balloons that have swapped sides have crossed tails and the wrong order" {
-  expect score_pair(duet(), placed(0, 100, 60), placed(1, 300, 60)).faults == 0
-  expect score_pair(duet(), placed(0, 300, 60), placed(1, 100, 60)).faults == 2
+  expect score_pair(duet(), Sizes(duet().style), placed(0, 100, 60), placed(1, 300, 60)).faults == 0
+  expect score_pair(duet(), Sizes(duet().style), placed(0, 300, 60), placed(1, 100, 60)).faults == 2
 }
 
 test "disorder is positive just when the order is wrong" (
@@ -49,5 +49,5 @@ test "an inset repels the balloons around it, and not its own, even if it's flus
 }
 
 fn cost_at(page: Page, index: Size, center: Point) -> F64 {
-  Scene.fussy(page, page.speeches[index]).place(page, center).score.cost
+  Scene.fussy(page, page.speeches[index]).place(page, Sizes(page.style), center).score.cost
 }

@@ -5,6 +5,7 @@ import ./gaps
 import ./geometry { Bounds, Ellipse, Point }
 import ./page { Page, Run, Style, min_detail }
 import ./scoring { Placement, Scene, Score, score_pair }
+import ./sizes { Sizes }
 
 const attempts_per_round = 16
 
@@ -15,55 +16,48 @@ const moves_by_round = [1_500, 3_000, 6_000, 12_000]
 const first_price = 2.0
 const last_price = 300.0
 
-// `style` is the one that it was scored by, which may ask for less than the page's.
-pub data Attempt {
-  placements: List<Placement> = [],
-  score: Score = Score {},
-  style: Style = Style {},
-}
+// `sizes` are those that it was made to, and scored by.
+pub data Attempt { placements: List<Placement> = [], score: Score = Score {}, sizes: Sizes }
 
 // Returns the best layout that it finds, or else the attempt that came closest. It pays no heed to
 // blemishes, or to other panels.
 pub fn search(page: Page) -> Attempt {
   require not page.speeches.is_empty()
 
-  var restyled = copy page, attempt = Attempt {}
-  for style in styles_to_try(page.style) {
-    restyled.style = style
-    attempt = search_in_style(restyled)
+  var attempt = search_with(page, Sizes(page.style))
+  for smaller in fallbacks(Sizes(page.style)) {
     if attempt.score.faults == 0 { break }
+    attempt = search_with(page, smaller)
   }
 
   attempt
 }
 
-// The search takes all the room that a style offers, which a tight panel may not have. These sizes
-// are only wishes and upper limits, so a layout with smaller ones still keeps the page's rules.
-fn styles_to_try(style: Style) -> List<Style> {
+// The search takes all the room that its sizes offer, which a tight panel may not have.
+fn fallbacks(full: Sizes) -> List<Sizes> {
   usual = Style {}
-  modest = Style {
-    ..style,
-    spacing: min(style.spacing, usual.spacing),
-    tail_width: min(style.tail_width, usual.tail_width),
-    tail_gap: min(style.tail_gap, usual.tail_gap),
+  modest = Sizes {
+    spacing: min(full.spacing, usual.spacing),
+    tail_width: min(full.tail_width, usual.tail_width),
+    tail_gap: min(full.tail_gap, usual.tail_gap),
   }
 
   // A narrowed tail may be all outline, so everything else is given up first.
-  var styles: List<Style> = [style]
-  if modest.tail_width < style.tail_width {
-    styles.push_unique(Style { ..style, spacing: 0, tail_gap: min_detail })
+  var smaller = List<Sizes>()
+  if modest.tail_width < full.tail_width {
+    smaller.push(Sizes { ..full, spacing: 0, tail_gap: min_detail })
   }
 
-  styles.push_unique(modest)
-  styles
+  smaller.push(modest)
+  smaller.filter(sizes => sizes != full)
 }
 
 // `neighbors` are balloons of other panels, which it has to go around.
-pub fn search_in_style(page: Page, neighbors: [Placement] = []) -> Attempt {
+pub fn search_with(page: Page, sizes: Sizes, neighbors: [Placement] = []) -> Attempt {
   scenes = page.speeches.map(speech => Scene(page, speech, neighbors))
   var attempts = List<Attempt>()
   for round, moves in moves_by_round {
-    attempts.push(run_round(page, scenes, round, moves, []))
+    attempts.push(run_round(page, sizes, scenes, round, moves, []))
     if attempts.any(attempt => attempt.score.faults == 0) { break }
   }
 
@@ -74,18 +68,18 @@ pub fn search_in_style(page: Page, neighbors: [Placement] = []) -> Attempt {
 // the page's style. Returns none if there's nothing to gain.
 pub fn polish(page: Page, found: Attempt, neighbors: [Placement]) -> Attempt? {
   scenes = page.speeches.map(speech => Scene.fussy(page, speech, neighbors))
-  styles = styles_to_polish_in(Style { ..found.style, spacing: page.style.spacing })
-  var restyled = Page { ..page, style: styles[0] }
-  var best = rescored(restyled, scenes, found.placements)
+  rounds = sizes_by_round(Sizes { ..found.sizes, spacing: page.style.spacing })
+  var best = rescored(page, rounds[0], scenes, found.placements)
 
   // The cost changes if a balloon is close to an inset, or has a tail that's nearly too short.
   has_same_cost = (best.score.cost - found.score.cost).abs() < 0.01
-  if found.style == page.style and best.score.blemishes == 0 and has_same_cost { return none }
+  if found.sizes == Sizes(page.style) and best.score.blemishes == 0 and has_same_cost {
+    return none
+  }
 
   // A later round asks for less, so its costs don't compare, and it has to remove a blemish.
-  for round, style in styles {
-    restyled.style = style
-    attempt = run_round(restyled, scenes, round, moves_by_round[round], best.placements)
+  for round, sizes in rounds {
+    attempt = run_round(page, sizes, scenes, round, moves_by_round[round], best.placements)
     if round == 0 or rank(attempt.score).0 < rank(best.score).0 { best = attempt }
     if best.score.faults == 0 and best.score.blemishes == 0 { break }
   }
@@ -95,47 +89,50 @@ pub fn polish(page: Page, found: Attempt, neighbors: [Placement]) -> Attempt? {
 
 // A search narrows all of its tails and links or none, so this restores each that has the room.
 fn widened(page: Page, scenes: [Scene], take attempt: Attempt) -> Attempt {
-  if attempt.style.tail_width == page.style.tail_width { return attempt }
-  wide = Page { ..page, style: Style { ..attempt.style, tail_width: page.style.tail_width } }
+  if attempt.sizes.tail_width == page.style.tail_width { return attempt }
+  wide = Sizes { ..attempt.sizes, tail_width: page.style.tail_width }
   var placements = take attempt.placements
-  for index, wider in rescored(wide, scenes, placements).placements {
+  for index, wider in rescored(page, wide, scenes, placements).placements {
     narrow = replace(edit placements[index], wider)
-    score = score_run(wide, placements, Run { start: index, end: index + 1 })
+    score = score_run(page, wide, placements, Run { start: index, end: index + 1 })
     if score.faults > 0 or score.blemishes > narrow.score.blemishes { placements[index] = narrow }
   }
 
-  Attempt { score: score_all(wide, placements), placements, style: wide.style }
+  Attempt { score: score_all(page, wide, placements), placements, sizes: wide }
 }
 
-// The second gives up some spacing. A tail usually stops short by half of `tail_gap`, and in the
-// third it uses all but a unit of it, which may keep it off an inset.
-fn styles_to_polish_in(style: Style) -> [Style; 3] {
-  closer = Style { ..style, spacing: min(style.spacing, Style {}.spacing) }
-  [
-    style,
-    closer,
-    Style { ..closer, tail_gap: min(2 * (style.tail_gap - 1), geometry.max_coordinate) },
-  ]
+// The second gives up some spacing. The third also stops each tail as far short as it may, which
+// may keep it off an inset.
+fn sizes_by_round(first: Sizes) -> [Sizes; 3] {
+  closer = Sizes { ..first, spacing: min(first.spacing, Style {}.spacing) }
+  [first, closer, Sizes { ..closer, stop: :furthest }]
 }
 
-fn rescored(page: Page, scenes: [Scene], placements: [Placement]) -> Attempt {
+fn rescored(page: Page, sizes: Sizes, scenes: [Scene], placements: [Placement]) -> Attempt {
   again = List.filled_by(placements.size, index => {
     Placement { ellipse, bears_tail, .. } = placements[index]
-    place(page, scenes, placements, index, ellipse.center, bears_tail)
+    place(page, sizes, scenes, placements, index, ellipse.center, bears_tail)
   })
 
-  Attempt { placements: again, score: score_all(page, again), style: page.style }
+  Attempt { placements: again, score: score_all(page, sizes, again), sizes }
 }
 
 // If there's a layout to start from, half of the attempts do, each of them cooler than the last.
-fn run_round(page: Page, scenes: [Scene], round: Int, moves: Int, start: [Placement]) -> Attempt {
-  var batch = List.filled(attempts_per_round, Attempt {})
+fn run_round(
+  page: Page,
+  sizes: Sizes,
+  scenes: [Scene],
+  round: Int,
+  moves: Int,
+  start: [Placement],
+) -> Attempt {
+  var batch = List.filled(attempts_per_round, Attempt { sizes })
   batch.parallel_each((index, edit attempt) => {
     var rng = random.new(round * attempts_per_round + index)
     attempt = if start.is_empty() or index % 2 == 1 {
-      anneal(page, scenes, scattered(page, scenes, edit rng), 0, moves, edit rng)
+      anneal(page, sizes, scenes, scattered(page, sizes, scenes, edit rng), 0, moves, edit rng)
     } else {
-      anneal(page, scenes, start, moves * index / attempts_per_round, moves, edit rng)
+      anneal(page, sizes, scenes, start, moves * index / attempts_per_round, moves, edit rng)
     }
   })
 
@@ -151,11 +148,19 @@ fn energy(score: Score, price: F64) -> F64 {
   score.cost + price * (score.depth + 4.0 * F64(score.faults) + 2.0 * F64(score.blemishes))
 }
 
-fn scattered(page: Page, scenes: [Scene], edit rng: Rng) -> List<Placement> {
+fn scattered(page: Page, sizes: Sizes, scenes: [Scene], edit rng: Rng) -> List<Placement> {
   var placements = List<Placement>()
   for index, scene in scenes {
     placements.push(
-      place(page, scenes, placements, index, anywhere(scene, edit rng), not scene.speech.joined)
+      place(
+        page,
+        sizes,
+        scenes,
+        placements,
+        index,
+        anywhere(scene, edit rng),
+        not scene.speech.joined,
+      )
     )
   }
 
@@ -165,22 +170,23 @@ fn scattered(page: Page, scenes: [Scene], edit rng: Rng) -> List<Placement> {
 // It skips the moves before `first`, which are the hottest.
 fn anneal(
   page: Page,
+  sizes: Sizes,
   scenes: [Scene],
   start: [Placement],
   first: Int,
   moves: Int,
   edit rng: Rng,
 ) -> Attempt {
-  var best = rescored(page, scenes, start)
+  var best = rescored(page, sizes, scenes, start)
   var current = copy best.placements, total = best.score
   var trial = copy current  // Between moves, the two are the same.
   for move in first..moves {
     progress = F64(move) / F64(moves)
     price = first_price * (last_price / first_price).pow(progress)
     for index, scene in scenes {
-      moved = make_move(page, scenes, edit trial, index, edit rng)
-      before = score_run(page, current, moved)
-      after = score_run(page, trial, moved)
+      moved = make_move(page, sizes, scenes, edit trial, index, edit rng)
+      before = score_run(page, sizes, current, moved)
+      after = score_run(page, sizes, trial, moved)
 
       // It cools from about the balloon's size to a fraction of a unit.
       temperature = 0.25 * F64(8 * (scene.speech.rx + scene.speech.ry)).pow(1.0 - progress)
@@ -194,7 +200,7 @@ fn anneal(
       total.add(after)
       total.add(before.negated())
       if rank(total) < rank(best.score) {
-        best = Attempt { placements: current, score: total, style: page.style }
+        best = Attempt { placements: current, score: total, sizes }
       }
     }
   }
@@ -205,6 +211,7 @@ fn anneal(
 // Moves the balloon at `index`, and returns the placements that changed.
 fn make_move(
   page: Page,
+  sizes: Sizes,
   scenes: [Scene],
   edit placements: [Placement],
   index: Size,
@@ -215,13 +222,14 @@ fn make_move(
   chain = page.chain_of(index)
   size = chain.end - chain.start
   if size == 1 or not rng.chance(1.0 / F64(size)) {
-    placements[index] = place(page, scenes, placements, index, to, placements[index].bears_tail)
+    placements[index] =
+      place(page, sizes, scenes, placements, index, to, placements[index].bears_tail)
     if index + 1 == chain.end { return Run { start: index, end: index + 1 } }
 
     // The next balloon stays where it is, but its link has to follow.
     next = placements[index + 1]
     placements[index + 1] =
-      place(page, scenes, placements, index + 1, next.ellipse.center, next.bears_tail)
+      place(page, sizes, scenes, placements, index + 1, next.ellipse.center, next.bears_tail)
     return Run { start: index, end: index + 2 }
   }
 
@@ -235,7 +243,7 @@ fn make_move(
     }
 
     bears_tail = if takes_tail { at == index } else { placements[at].bears_tail }
-    placements[at] = place(page, scenes, placements, at, center, bears_tail)
+    placements[at] = place(page, sizes, scenes, placements, at, center, bears_tail)
   }
 
   chain
@@ -243,6 +251,7 @@ fn make_move(
 
 fn place(
   page: Page,
+  sizes: Sizes,
   scenes: [Scene],
   placements: [Placement],
   index: Size,
@@ -255,30 +264,30 @@ fn place(
     none
   }
 
-  scenes[index].place(page, center, bears_tail, joined_to)
+  scenes[index].place(page, sizes, center, bears_tail, joined_to)
 }
 
-fn score_all(page: Page, placements: [Placement]) -> Score {
+fn score_all(page: Page, sizes: Sizes, placements: [Placement]) -> Score {
   var score = Score {}
   for index in 0..placements.size {
-    score.add(score_run(page, placements[..=index], Run { start: index, end: index + 1 }))
+    score.add(score_run(page, sizes, placements[..=index], Run { start: index, end: index + 1 }))
   }
 
   score
 }
 
 // The part of the whole score that depends on the run's balloons.
-fn score_run(page: Page, placements: [Placement], run: Run) -> Score {
+fn score_run(page: Page, sizes: Sizes, placements: [Placement], run: Run) -> Score {
   var score = Score {}
   for index in run.start..run.end {
     placement = placements[index]
     score.add(placement.score)
     for earlier in 0..index {
-      score.add(score_pair(page, placements[earlier], placement, earlier + 1 == index))
+      score.add(score_pair(page, sizes, placements[earlier], placement, earlier + 1 == index))
     }
 
     for later in run.end..placements.size {
-      score.add(score_pair(page, placement, placements[later], index + 1 == later))
+      score.add(score_pair(page, sizes, placement, placements[later], index + 1 == later))
     }
   }
 

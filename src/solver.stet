@@ -10,7 +10,8 @@ import ./refuter
 import ./report { GaveUp, Impossible, Layout, Problem, Report, Unsolved, are_sound }
 import ./rules { Balloon, Evidence, Link, Tail }
 import ./scoring { Placement, score_pair }
-import ./search { Attempt, polish, search, search_in_style }
+import ./search { Attempt, polish, search, search_with }
+import ./sizes { Sizes }
 import ./verify { Fault }
 
 pub fn solve(page: Page) -> Report {
@@ -70,7 +71,9 @@ fn Group.collides_with(self, other: Group, page: Page) -> Bool {
   @faults.is_empty()
     and other.faults.is_empty()
     and @attempt.placements.any(
-      mine => other.attempt.placements.any(theirs => score_pair(page, mine, theirs).faults > 0)
+      mine => other.attempt.placements.any(
+        theirs => score_pair(page, Sizes(page.style), mine, theirs).faults > 0
+      )
     )
 }
 
@@ -93,10 +96,8 @@ fn arrange(page: Page) -> List<Group> {
   for panel in panels.sorted_by(panel => panel.outline.double_area()) {
     var group = Group(page, [panel.number])
     if groups.any(other => other.collides_with(group, page)) {
-      restyled = Page { ..copy group.excerpt, style: group.attempt.style }
-      if group.redone(search_in_style(restyled, placements_of(groups))) is some(aside) {
-        group = aside
-      }
+      attempt = search_with(group.excerpt, group.attempt.sizes, placements_of(groups))
+      if group.redone(attempt) is some(aside) { group = aside }
     }
 
     while groups.find_where(other => other.collides_with(group, page)) is some(index) {

@@ -55,7 +55,8 @@ test "where a tail has to be long, it's no longer than in a layout that was made
   speeches = [said("a", 1, (15, 585)), said("b", 2, (130, 585))]
   page = page_of([panel(rectangle(0, 0, 220, 600), speeches)])
   stacked = [(0, Point(80, 430)), (1, Point(140, 510))].map(
-    ((index, center)) => scoring.Scene(page, page.speeches[index]).place(page, center)
+    ((index, center)) => scoring.Scene(page, page.speeches[index])
+      .place(page, Sizes(page.style), center)
   )
   by_hand = with_evidence(page, stacked)
   expect verify.faults(page, by_hand) == []

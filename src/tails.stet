@@ -4,8 +4,9 @@ import vectors { vec2 }
 import ./gaps { Vector, nearest_point, vector }
 import ./geometry { Ellipse, Point }
 import ./outline { Outline }
-import ./page { Page, Speech, Style, min_detail }
+import ./page { Page, Speech, min_detail }
 import ./rules { Link, Tail }
+import ./sizes { Sizes }
 import ./verify
 
 // A tail can't go all the way to a speaker who's in a face or off the panel. `barriers` are the
@@ -26,22 +27,26 @@ pub data Aim {
 }
 
 // A tail that would end in or near `halo` stops closer than usual, to get as far again beyond it.
-pub fn Target.aim_from(self, page: Page, ellipse: Ellipse, halo: Ellipse? = none) -> Aim {
+pub fn Target.aim_from(
+  self,
+  page: Page,
+  sizes: Sizes,
+  ellipse: Ellipse,
+  halo: Ellipse? = none,
+) -> Aim {
   center = vector(ellipse.center)
   path = vector(@speaker) - center
   direction = path.normalize() else vec2(0.0, 1.0)
-
-  // Half of the allowed gap leaves room to round the tip either way.
   open = path.length() * @open_fraction(center, path)
   rim = radius_along(ellipse, direction)
-  var reach = open - F64(page.style.tail_gap) / 2.0
+  var reach = open - sizes.stop_short()
   if halo is some(outer) {
     ample = 2.0 * radius_along(outer, direction) - rim
     reach = ample.clamp(reach, open - F64(min_detail) / 2.0)
   }
 
   length = reach - rim
-  var tail = pointing(ellipse, direction, reach, page.style)
+  var tail = pointing(ellipse, direction, reach, sizes)
   if length <= 0.0 or (tail is some(drawn) and not verify.is_attached(page, ellipse, drawn)) {
     tail = none
   }
@@ -68,9 +73,9 @@ fn Target.open_fraction(self, start: Vector, path: Vector) -> F64 {
 
 pub fn radii(ellipse: Ellipse) -> Vector { vec2(F64(ellipse.rx), F64(ellipse.ry)) }
 
-fn pointing(ellipse: Ellipse, direction: Vector, reach: F64, style: Style) -> Tail? {
+fn pointing(ellipse: Ellipse, direction: Vector, reach: F64, sizes: Sizes) -> Tail? {
   Tail {
-    base: try base_facing(ellipse, direction, base_width(ellipse, style)),
+    base: try base_facing(ellipse, direction, base_width(ellipse, sizes)),
     tip: try nearest_point(vector(ellipse.center) + direction.scale(reach)),
   }
 }
@@ -81,24 +86,24 @@ pub data Bridge {
 }
 
 // The link runs along the line between the centers.
-pub fn bridge(page: Page, previous: Ellipse, own: Ellipse) -> Bridge {
+pub fn bridge(page: Page, sizes: Sizes, previous: Ellipse, own: Ellipse) -> Bridge {
   path = vector(own.center) - vector(previous.center)
   direction = path.normalize() else vec2(0.0, 1.0)
   length = path.length() - radius_along(previous, direction) - radius_along(own, direction)
-  var link = joining(previous, own, direction, page.style)
+  var link = joining(previous, own, direction, sizes)
   if link is some(drawn) and not verify.is_linked(page, previous, own, drawn) { link = none }
   Bridge { link, length }
 }
 
-fn joining(previous: Ellipse, own: Ellipse, direction: Vector, style: Style) -> Link? {
-  width = min(base_width(previous, style), base_width(own, style))
+fn joining(previous: Ellipse, own: Ellipse, direction: Vector, sizes: Sizes) -> Link? {
+  width = min(base_width(previous, sizes), base_width(own, sizes))
   [right, left] = try base_facing(own, direction.scale(-1.0), width)
   Link { from: try base_facing(previous, direction, width), to: [left, right] }
 }
 
 // Rounding the corners can add up to two units to the base.
-fn base_width(ellipse: Ellipse, style: Style) -> F64 {
-  F64(min(style.tail_width - 2, min(ellipse.rx, ellipse.ry)))
+fn base_width(ellipse: Ellipse, sizes: Sizes) -> F64 {
+  F64(min(sizes.tail_width - 2, min(ellipse.rx, ellipse.ry)))
 }
 
 fn base_facing(ellipse: Ellipse, direction: Vector, width: F64) -> [Point; 2]? {

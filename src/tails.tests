@@ -1,3 +1,4 @@
+import ./page { Style }
 import ./samples { page_of, panel, rectangle, speech }
 
 type Position = Int where -900 <= it <= 900
@@ -11,7 +12,8 @@ fn scene(speaker: (Int, Int), size: (Int, Int) = (92, 42)) -> Page {
 }
 
 fn aim(page: Page, center: Point) -> Aim {
-  Target(page, page.speeches[0]).aim_from(page, page.speeches[0].ellipse_at(center))
+  Target(page, page.speeches[0])
+    .aim_from(page, Sizes(page.style), page.speeches[0].ellipse_at(center))
 }
 
 test "a tail stops short of a face, a bare speaker or the panel's border" {
@@ -89,7 +91,7 @@ test "balloons that are a few units apart have a link, about as wide as a tail's
   page = scene((0, 10), sizes[0])
   previous = page.speeches[0].ellipse_at(Point(0, 0))
   own = scene((0, 10), sizes[1]).speeches[0].ellipse_at(Point(x, y))
-  Bridge { link, length } = bridge(page, previous, own)
+  Bridge { link, length } = bridge(page, Sizes(page.style), previous, own)
   if length >= 3.0 { expect link is not none }
   if link is some(Link { from, to }) {
     wanted = min(14, min(min(previous.rx, previous.ry), min(own.rx, own.ry)))
@@ -103,6 +105,7 @@ test "a link runs from rim to rim" {
   page = scene((0, 10))
   bridged = bridge(
     page,
+    Sizes(page.style),
     page.speeches[0].ellipse_at(Point(100, 60)),
     page.speeches[0].ellipse_at(Point(300, 60)),
   )
