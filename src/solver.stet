@@ -2,15 +2,17 @@
 //
 // The verdict is reached with no thought of blemishes or of silent panels, so neither can cost a
 // page its layout. Only then is the layout polished.
+import ./annealing { Attempt }
 import ./blemishes
 import ./evidence
 import ./impossibility { is_impossible }
 import ./page { Page }
+import ./polishing { polish }
 import ./refuter
 import ./report { GaveUp, Impossible, Layout, Problem, Report, Unsolved, are_sound }
 import ./rules { Balloon, Evidence, Link, Tail }
 import ./scoring { Placement, score_pair }
-import ./search { Attempt, polish, search, search_with }
+import ./search { search, search_with }
 import ./sizes { Sizes }
 import ./verify { Fault }
 
