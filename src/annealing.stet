@@ -3,8 +3,10 @@
 import random { Rng }
 import ./gaps
 import ./geometry { Bounds, Ellipse, Point }
+import ./lookouts { Lookout }
 import ./page { Page, Run }
-import ./scoring { Placement, Scene, Score, score_pair }
+import ./scenes { Scene }
+import ./scoring { Placement, Score, score_pair }
 import ./sizes { Sizes }
 
 const attempts_per_round = 16
@@ -26,8 +28,9 @@ const blemish_surcharge = 2.0
 // `sizes` are those that it was made to, and scored by.
 pub data Attempt { placements: List<Placement> = [], score: Score = Score {}, sizes: Sizes }
 
-// What stays the same while the balloons move. There's a scene for each of the page's speeches.
-pub data Annealer { page: read Page, scenes: [Scene], sizes: Sizes }
+// What stays the same while the balloons move. There's a scene for each of the page's speeches,
+// and a lookout too if blemishes count.
+pub data Annealer { page: read Page, scenes: [Scene], lookouts: [Lookout]? = none, sizes: Sizes }
 
 // Lower is better. Any layout beats any near miss, and then fewer blemishes beat any cost.
 pub fn rank(score: Score) -> (Int, F64) {
@@ -154,7 +157,8 @@ fn Annealer.place(
     none
   }
 
-  @scenes[index].place(@page, @sizes, center, bears_tail, joined_to)
+  lookout: read Lookout? = if @lookouts is some(lookouts) { lookouts[index] } else { none }
+  @scenes[index].place(@page, @sizes, center, bears_tail, joined_to, lookout)
 }
 
 pub fn Annealer.score_all(self, placements: [Placement]) -> Score {

@@ -1,8 +1,10 @@
 // Improves a layout that the search has found. It looks for one with fewer blemishes, and wins back
 // what it can of the sizes that the search gave up.
 import ./annealing { Annealer, Attempt }
+import ./lookouts { Lookout }
 import ./page { Page, Run, Style }
-import ./scoring { Placement, Scene, Score }
+import ./scenes { Scene }
+import ./scoring { Placement, Score }
 import ./sizes { Sizes }
 
 // An attempt's cost is a running total, so rounding alone can set two this far apart.
@@ -10,9 +12,10 @@ const cost_tolerance = 0.01
 
 // `neighbors` are balloons of other panels. Returns none if there's nothing to gain.
 pub fn polish(page: Page, found: Attempt, neighbors: [Placement]) -> Attempt? {
-  scenes = page.speeches.map(speech => Scene.fussy(page, speech, neighbors))
+  scenes = page.speeches.map(speech => Scene(page, speech, neighbors))
+  lookouts = page.speeches.map(speech => Lookout(page, speech))
   rounds = sizes_by_round(Sizes { ..found.sizes, spacing: page.style.spacing })
-  annealer = Annealer { page, scenes, sizes: rounds[0] }
+  annealer = Annealer { page, scenes, lookouts, sizes: rounds[0] }
   var best = annealer.rescored(found.placements)
   if is_already_polished(page, found, best.score) { return none }
 

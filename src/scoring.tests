@@ -1,5 +1,6 @@
-import ./geometry { Coordinate }
+import ./geometry { Coordinate, Point }
 import ./samples { page_of, panel, rectangle, speech }
+import ./scenes { Scene }
 
 fn duet() -> Page {
   speeches = [speech("a", 1, (92, 42), (100, 300)), speech("b", 2, (92, 42), (300, 300))]
@@ -38,16 +39,4 @@ test "disorder is positive just when the order is wrong" (
 test "a balloon that's centered on the border is at fault" {
   expect placed(1, 400, each(0..=400)).score.faults > 0
   expect placed(1, each(200, 300), 400).score.faults > 0
-}
-
-test "an inset repels the balloons around it, and not its own, even if it's flush with a corner" {
-  host = panel(rectangle(0, 0, 900, 900), [speech("a", 1, (92, 42), (450, 700))])
-  inset = panel(rectangle(500, 500, 900, 900), [speech("b", 2, (92, 42), (700, 800))])
-  both = page_of([host, inset])
-  expect cost_at(both, 0, Point(700, 700)) > cost_at(page_of([host]), 0, Point(700, 700))
-  expect cost_at(both, 1, Point(700, 700)) == cost_at(page_of([inset]), 0, Point(700, 700))
-}
-
-fn cost_at(page: Page, index: Size, center: Point) -> F64 {
-  Scene.fussy(page, page.speeches[index]).place(page, Sizes(page.style), center).score.cost
 }

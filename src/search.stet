@@ -2,7 +2,8 @@
 // pays no heed to blemishes, which are left to the module polishing.
 import ./annealing { Annealer, Attempt, moves_by_round, rank }
 import ./page { Page, Style, min_detail }
-import ./scoring { Placement, Scene }
+import ./scenes { Scene }
+import ./scoring { Placement }
 import ./sizes { Sizes }
 
 // Returns the best layout that it finds, or else the closest attempt with the smallest sizes.

@@ -2,6 +2,7 @@ import ./gaps
 import ./geometry { Point }
 import ./page { Style }
 import ./page_file
+import ./scenes
 import ./samples { in_print, joined, page_of, page_text, panel, rectangle, speech }
 
 fn solved(page: Page) -> List<Balloon> {
@@ -55,7 +56,7 @@ test "where a tail has to be long, it's no longer than in a layout that was made
   speeches = [said("a", 1, (15, 585)), said("b", 2, (130, 585))]
   page = page_of([panel(rectangle(0, 0, 220, 600), speeches)])
   stacked = [(0, Point(80, 430)), (1, Point(140, 510))].map(
-    ((index, center)) => scoring.Scene(page, page.speeches[index])
+    ((index, center)) => scenes.Scene(page, page.speeches[index])
       .place(page, Sizes(page.style), center)
   )
   by_hand = with_evidence(page, stacked)

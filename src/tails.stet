@@ -9,6 +9,9 @@ import ./rules { Link, Tail }
 import ./sizes { Sizes }
 import ./verify
 
+// Rounding may spoil a tail or a link that's shorter than this.
+pub const safe_length = 3.0
+
 // A tail can't go all the way to a speaker who's in a face or off the panel. `barriers` are the
 // outlines that it has to stop at.
 pub type Target { speaker: Point, barriers: List<Outline> }
