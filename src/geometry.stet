@@ -315,7 +315,7 @@ pub fn Bounds.around(points: [Point]) -> Bounds {
   Bounds { left, top, right, bottom }
 }
 
-pub fn Shape.bounds(self) -> Bounds {
+pub inline fn Shape.bounds(self) -> Bounds {
   match self {
     :ellipse(Ellipse { center, rx, ry }) => Bounds {
       left: center.x - rx,

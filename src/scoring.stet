@@ -5,7 +5,7 @@
 import ./geometry { Bounds, Ellipse, Shape }
 import ./obstacles { gap }
 import ./page { Direction, Page }
-import ./rules { Link, Tail }
+import ./rules { Link, Part, Tail }
 import ./sizes { Sizes }
 
 // A narrower gap counts as a touch, since it might be an error of rounding.
@@ -59,9 +59,16 @@ pub data Placement {
   score: Score,
 }
 
+inline fn Placement.shape(self, part: Part) -> Shape? {
+  match part {
+    :ellipse => :ellipse(@ellipse)
+    :tail => @tail?.shape()
+    :link => @link?.shape()
+  }
+}
+
 pub fn Placement.reaches_into(self, bounds: Bounds) -> Bool {
-  shapes: [Shape?; 3] = [:ellipse(@ellipse), @tail?.shape(), @link?.shape()]
-  shapes.any(part => part is some(shape) and shape.bounds().gap_to(bounds) < 0)
+  Part.all.any(part => @shape(part) is some(shape) and shape.bounds().gap_to(bounds) < 0)
 }
 
 // The space that a balloon would like around it. A tail or a link makes do with half.
@@ -76,31 +83,10 @@ pub fn score_pair(
   are_adjacent: Bool = false,
 ) -> Score {
   var score = Score {}
-  wanted = spacing(sizes)
-  score.add_pair(:ellipse(earlier.ellipse), :ellipse(later.ellipse), wanted)
-  if earlier.tail is some(tail) {
-    score.add_pair(tail.shape(), :ellipse(later.ellipse), wanted / 2.0)
-  }
-
-  if later.tail is some(tail) {
-    score.add_pair(:ellipse(earlier.ellipse), tail.shape(), wanted / 2.0)
-    if earlier.tail is some(other) { score.add_pair(other.shape(), tail.shape(), wanted / 2.0) }
-  }
-
-  if earlier.link is some(link) {
-    score.add_pair(link.shape(), :ellipse(later.ellipse), wanted / 2.0)
-    if later.tail is some(tail) { score.add_pair(link.shape(), tail.shape(), wanted / 2.0) }
-  }
-
-  if later.link is some(link) {
-    if not are_adjacent {
-      score.add_pair(:ellipse(earlier.ellipse), link.shape(), wanted / 2.0)
-    }
-
-    if earlier.tail is some(tail) { score.add_pair(tail.shape(), link.shape(), wanted / 2.0) }
-    if earlier.link is some(other) { score.add_pair(other.shape(), link.shape(), wanted / 2.0) }
-  }
-
+  pair = Pair { earlier, later, are_adjacent, wanted: spacing(sizes) }
+  pair.score_parts(edit score, :ellipse, :ellipse)
+  pair.score_up_to(edit score, :tail, [:ellipse])
+  pair.score_up_to(edit score, :link, [:ellipse, :tail])
   if earlier.panel == later.panel
       and not rules.reads_before(page.direction, earlier.ellipse, later.ellipse) {
     score.add_fault(F64(disorder(page.direction, earlier.ellipse, later.ellipse)))
@@ -109,7 +95,33 @@ pub fn score_pair(
   score
 }
 
-// This and `gap` are inlined so that each caller keeps just the code for its own kinds of shape.
+type Pair { earlier: read Placement, later: read Placement, are_adjacent: Bool, wanted: F64 }
+
+// Scores each balloon's `part` against the other's `lesser` parts, and then against its `part`.
+// Most balloons have no link, and the two tests save those the loops.
+inline fn Pair.score_up_to(self, edit score: Score, part: Part, lesser: [Part]) {
+  if @earlier.shape(part) is not none {
+    for other in lesser { @score_parts(edit score, part, other) }
+  }
+
+  if @later.shape(part) is not none {
+    for other in lesser { @score_parts(edit score, other, part) }
+  }
+
+  @score_parts(edit score, part, part)
+}
+
+inline fn Pair.score_parts(self, edit score: Score, first: Part, second: Part) {
+  // A link starts in the ellipse just before it.
+  if @are_adjacent and first == :ellipse and second == :link { return }
+  if @earlier.shape(first) is some(one) and @later.shape(second) is some(other) {
+    are_ellipses = first == :ellipse and second == :ellipse
+    score.add_pair(one, other, if are_ellipses { @wanted } else { @wanted / 2.0 })
+  }
+}
+
+// This, `gap` and `Shape.bounds` are inlined so that each caller keeps just the code for its own
+// kinds of shape. The same goes for the functions above.
 pub inline fn Score.add_pair(edit self, first: Shape, second: Shape, wanted: F64) {
   @add_gap(gap(first, first.bounds(), second, wanted), wanted)
 }

@@ -28,6 +28,26 @@ test "balloons that have swapped sides have crossed tails and the wrong order" {
   expect score_pair(duet(), Sizes(duet().style), placed(0, 300, 60), placed(1, 100, 60)).faults == 2
 }
 
+test "each part of a balloon is at fault on each part of another, but a link on its own start" (
+  earlier: Placement,
+  later: Placement,
+  are_adjacent: Bool,
+) {
+  var touches = 0
+  for first in Part.all {
+    for second in Part.all {
+      if earlier.shape(first) is some(one) and later.shape(second) is some(other) {
+        is_allowed = are_adjacent and (first, second) == (Part.ellipse, Part.link)
+        if not is_allowed and gap(one, one.bounds(), other, min_gap) < min_gap { touches += 1 }
+      }
+    }
+  }
+
+  // Order only counts within a panel.
+  (here, there) = (Placement { ..earlier, panel: 1 }, Placement { ..later, panel: 2 })
+  expect score_pair(duet(), Sizes(duet().style), here, there, are_adjacent).faults == touches
+}
+
 test "disorder is positive just when the order is wrong" (
   direction: Direction,
   first: Ellipse,
