@@ -4,8 +4,8 @@ import unicode
 import ./gaps { Vector }
 import ./geometry { Bounds, Ellipse, Point, segment }
 import ./hollows
-import ./page { Page, Speech }
-import ./rules { Balloon, Link }
+import ./page { OutlineWidth, Page, Speech }
+import ./rules { Balloon, Link, Tail }
 
 const margin = 10
 
@@ -43,18 +43,18 @@ fn view_box(page: Page) -> Text {
   "{left - margin} {top - margin} {right - left + 2 * margin} {bottom - top + 2 * margin}"
 }
 
-fn pair(point: Point) -> Text { "{point.x},{point.y}" }
+fn points(corners: [Point]) -> Text { corners.map(corner => "{corner.x},{corner.y}").join(" ") }
 
 // Panels and faces may overlap in any order, so each lets the others show through.
 fn polygon(corners: [Point], fill: Str, stroke: Str) -> Html {
-  "<polygon points='{corners.map(pair).join(" ")}' fill='{fill}' fill-opacity='0.4' stroke='{stroke}'/>\n"
+  "<polygon points='{points(corners)}' fill='{fill}' fill-opacity='0.4' stroke='{stroke}'/>\n"
 }
 
 // All of a chain's ink is clipped to the shapes that were checked, since a face may be a hair
-// outside them. So the outline lies inside their edge.
+// outside them. So the outline lies inside their edge: each ellipse is black, under a smaller white
+// one. Tails and links, the chain's necks, go between the two.
 fn figure(number: Int, speeches: [Speech], chain: [Balloon]) -> Html {
-  var rims = List<Html>(), clips = List<Html>(), necks = List<Html>()
-  var insides = List<Html>(), words = List<Html>()
+  var rims = List<Html>(), insides = List<Html>(), words = List<Html>()
   line = speeches[0].outline_width
   for index, balloon in chain {
     Ellipse { center, rx, ry } = balloon.ellipse
@@ -63,57 +63,83 @@ fn figure(number: Int, speeches: [Speech], chain: [Balloon]) -> Html {
       "<ellipse cx='{center.x}' cy='{center.y}' rx='{rx - line}' ry='{ry - line}' fill='white'/>\n"
     )
     words.append(lettering(speeches[index], center))
-
-    // With the thinnest line, the tail is painted on to the center, which opens the rim, and the
-    // inner ellipse hides the rest. A thicker stroke would close up on its way through the rim.
-    if balloon.tail is some(tail) {
-      corners = "{pair(tail.base[0])} {pair(tail.tip)} {pair(tail.base[1])}"
-      clips.push("<polygon points='{corners}'/>")
-      if line == 1 {
-        necks.push(outlined("{corners} {pair(center)}", 2.0))
-      } else if hollows.of_tail(balloon.ellipse, tail, line) is some(hollow) {
-        necks.push(white(hollow))
-      }
-    }
   }
 
-  for index, balloon in chain {
-    link = balloon.link else continue
-    geometry.Quadrilateral { a, b, c, d } = link.corners()
-    clips.push("<polygon points='{[a, b, c, d].map(pair).join(" ")}'/>")
-    (previous, own) = (chain[index - 1].ellipse, balloon.ellipse)
-    if line == 1 {
-      necks.push(painted_link(previous, own, link))
-    } else {
-      necks.push(white(hollows.of_link(previous, own, link, line)))
-    }
-  }
-
-  // A thick line is what's left of the black shapes once their white is on.
-  black: [Html] = if line == 1 { [] } else { clips }
+  necks = necks_of(chain)
+  ink = if line == 1 { stroked(necks) } else { hollowed(necks, line) }
   title = speeches.map(speech => printable(speech.id)).join(", ")
   """
-    <clipPath id='balloon-{number}'>{rims}{clips}</clipPath>
-    <g clip-path='url(#balloon-{number})'><title>{title}</title>{rims}{black}
-    {necks}{insides}{words}</g>
+    <clipPath id='balloon-{number}'>{rims}{necks.map(silhouette)}</clipPath>
+    <g clip-path='url(#balloon-{number})'><title>{title}</title>{rims}{ink}{insides}{words}</g>
 
     """
 }
 
+// A tail or a link, with the ellipses that it opens.
+type Neck = tail(Ellipse, Tail) | link(previous: Ellipse, own: Ellipse, Link)
+
+fn necks_of(chain: [Balloon]) -> List<Neck> {
+  var necks = List<Neck>()
+  for balloon in chain {
+    if balloon.tail is some(tail) { necks.push(:tail(balloon.ellipse, tail)) }
+  }
+
+  for index, balloon in chain {
+    if balloon.link is some(link) {
+      necks.push(:link(chain[index - 1].ellipse, balloon.ellipse, link))
+    }
+  }
+
+  necks
+}
+
+fn silhouette(neck: Neck) -> Html {
+  corners: List<Point> = match neck {
+    :tail(_, Tail { base: [p, q], tip }) => [p, tip, q]
+    :link(_, _, Link { from: [p, q], to: [r, s] }) => [p, q, s, r]
+  }
+
+  "<polygon points='{points(corners)}'/>"
+}
+
+// The way to draw the thinnest line: each neck is white, with a stroke that the clip cuts in half.
+fn stroked(necks: [Neck]) -> Html {
+  shapes = necks.map(neck => match neck {
+    :tail(ellipse, tail) => stroked_tail(ellipse, tail)
+    :link(previous, own, link) => stroked_link(previous, own, link)
+  })
+
+  "\n{shapes}"
+}
+
+// A tail is painted on to the center, which opens the rim, and the inner ellipse hides the rest.
+fn stroked_tail(ellipse: Ellipse, tail: Tail) -> Html {
+  outlined([tail.base[0], tail.tip, tail.base[1], ellipse.center], 2.0)
+}
+
 // Like a tail, a link is painted on into its ellipses, so that the lines across its ends are
 // hidden.
-fn painted_link(previous: Ellipse, own: Ellipse, link: Link) -> Html {
+fn stroked_link(previous: Ellipse, own: Ellipse, link: Link) -> Html {
   Link { from: [p, q], to: [r, s] } = link
-  corners = [sunk(previous, p), p, r, sunk(own, r), sunk(own, s), s, q, sunk(previous, q)]
+  corners = [
+    on_long_axis(previous, p),
+    p,
+    r,
+    on_long_axis(own, r),
+    on_long_axis(own, s),
+    s,
+    q,
+    on_long_axis(previous, q),
+  ]
 
   // Half of a stroke shows. A very narrow link gets a finer one, so that a third of it stays white.
   width = gaps.between(segment(p, r), segment(q, s), 3.0).width.clamp(0.0, 3.0)
-  outlined(corners.map(pair).join(" "), (200.0 * width / 3.0).round() / 100.0)
+  outlined(corners, (200.0 * width / 3.0).round() / 100.0)
 }
 
 // Moves a point of the ellipse in to its long axis. In a flat ellipse, the way to the center would
 // run along the rim.
-fn sunk(ellipse: Ellipse, point: Point) -> Point {
+fn on_long_axis(ellipse: Ellipse, point: Point) -> Point {
   Ellipse { center, rx, ry } = ellipse
   depth = min(rx, ry)
   Point(
@@ -122,13 +148,27 @@ fn sunk(ellipse: Ellipse, point: Point) -> Point {
   )
 }
 
-fn outlined(corners: Str, stroke_width: F64) -> Html {
-  "<polygon points='{corners}' fill='white' stroke='black' stroke-width='{stroke_width}' stroke-linejoin='round'/>\n"
+fn outlined(corners: [Point], stroke_width: F64) -> Html {
+  "<polygon points='{points(corners)}' fill='white' stroke='black' stroke-width='{stroke_width}' stroke-linejoin='round'/>\n"
+}
+
+// The way to draw a thicker line, whose stroke would close up on its way through the rim: each neck
+// is black, and the line is what's left of that once its white is on.
+fn hollowed(necks: [Neck], line: OutlineWidth) -> Html {
+  whites = necks.filter_map(neck => hollow_of(neck, line)).map(corners => white(corners))
+  "{necks.map(silhouette)}\n{whites}"
+}
+
+fn hollow_of(neck: Neck, line: OutlineWidth) -> List<Vector>? {
+  match neck {
+    :tail(ellipse, tail) => hollows.of_tail(ellipse, tail, line)
+    :link(previous, own, link) => hollows.of_link(previous, own, link, line)
+  }
 }
 
 fn white(corners: [Vector]) -> Html {
-  points = corners.map(corner => "{corner.x.to_fixed(2)},{corner.y.to_fixed(2)}")
-  "<polygon points='{points.join(" ")}' fill='white'/>\n"
+  pairs = corners.map(corner => "{corner.x.to_fixed(2)},{corner.y.to_fixed(2)}")
+  "<polygon points='{pairs.join(" ")}' fill='white'/>\n"
 }
 
 // A stand-in for the letterer's own type, sized by a guess at the width of a letter. A wide

@@ -1,5 +1,5 @@
 import ./page_file
-import ./rules { Evidence, Tail }
+import ./rules { Evidence }
 import ./samples { joined, page_of, page_text, panel, rectangle, speech, with_outline }
 
 fn sample() -> Speech {

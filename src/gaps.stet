@@ -1,7 +1,7 @@
-// Measures the space between shapes in floating point. It guides the search and suggests evidence,
-// but no verdict rests on it.
+// Measures shapes, and the space between them, in floating point. That guides the search and the
+// drawing, and suggests evidence, but no verdict rests on it.
 import vectors { Vec2, vec2 }
-import ./geometry { Point, Quadrilateral, Shape, Triangle }
+import ./geometry { Ellipse, Point, Quadrilateral, Shape, Triangle }
 
 pub type Vector = Vec2<F64>
 
@@ -19,6 +19,21 @@ pub fn nearest_point(position: Vector) -> Point? {
   )
 }
 
+pub fn radii(ellipse: Ellipse) -> Vector { vec2(F64(ellipse.rx), F64(ellipse.ry)) }
+
+// The distance from the center to the rim, along a direction whose length is 1.
+pub fn radius_along(ellipse: Ellipse, direction: Vector) -> F64 {
+  1.0 / direction.over(radii(ellipse)).length()
+}
+
+// The distance to the rim from a point inside the ellipse, given by its offset from the center.
+pub fn to_rim(ellipse: Ellipse, offset: Vector, direction: Vector) -> F64 {
+  start = offset.over(radii(ellipse))
+  step = direction.over(radii(ellipse))
+  discriminant = start.dot(step).powi(2) + step.length_squared() * (1.0 - start.length_squared())
+  (discriminant.sqrt() - start.dot(step)) / step.length_squared()
+}
+
 // An empty band between two shapes. `direction` leads across it from the first to the second.
 // A negative width says how far the second would have to move that way to get clear, though there
 // may be a shorter way out.
@@ -28,9 +43,8 @@ pub data Gap { direction: Vector, width: F64 }
 pub fn furthest(shape: Shape, direction: Vector) -> Vector {
   match shape {
     :ellipse(ellipse) => {
-      radii = vec2(F64(ellipse.rx), F64(ellipse.ry))
-      stretched = direction.times(radii)
-      vector(ellipse.center) + stretched.times(radii).scale(1.0 / stretched.length())
+      stretched = direction.times(radii(ellipse))
+      vector(ellipse.center) + stretched.times(radii(ellipse)).scale(1.0 / stretched.length())
     }
     :triangle(Triangle { a, b, c }) => further(further(vector(a), b, direction), c, direction)
     :quadrilateral(Quadrilateral { a, b, c, d }) =>

@@ -1,10 +1,9 @@
 // The white inside a tail or a link that has a thick outline. Each is a polygon that runs on
 // through the rim's line to the white of its ellipse, so that no line crosses its way.
-import ./gaps { Vector, vector }
+import ./gaps { Vector, radii, to_rim, vector }
 import ./geometry { Ellipse, Point, passes_between }
 import ./page { OutlineWidth }
 import ./rules { Link, Tail }
-import ./tails { radii, to_rim }
 
 // Returns none if the tail is too narrow to show any white.
 pub fn of_tail(ellipse: Ellipse, tail: Tail, line: OutlineWidth) -> List<Vector>? {
@@ -19,19 +18,33 @@ pub fn of_tail(ellipse: Ellipse, tail: Tail, line: OutlineWidth) -> List<Vector>
   left_rim = left + left_side.scale(min(reach(ellipse, left, left_side), white))
   right_rim = right + right_side.scale(min(reach(ellipse, right, right_side), white))
   [
-    sunk(ellipse, line, left_rim, left_side),
+    into_white(ellipse, line, left_rim, left_side),
     left_rim,
     left + left_side.scale(white),
     right_rim,
-    sunk(ellipse, line, right_rim, right_side),
+    into_white(ellipse, line, right_rim, right_side),
   ]
 }
 
 pub fn of_link(previous: Ellipse, own: Ellipse, link: Link, line: OutlineWidth) -> List<Vector> {
   Link { from: [p, q], to: [r, s] } = link
   heading = heading_of(previous.center, own.center, link)
-  left = link_side(previous, own, line, heading, inset(line, p, q, r), inset(line, r, s, p))
-  right = link_side(previous, own, line, heading, inset(line, q, p, s), inset(line, s, r, q))
+  left = link_side(
+    previous,
+    own,
+    line,
+    heading,
+    inner_corner(line, p, q, r),
+    inner_corner(line, r, s, p),
+  )
+  right = link_side(
+    previous,
+    own,
+    line,
+    heading,
+    inner_corner(line, q, p, s),
+    inner_corner(line, s, r, q),
+  )
   left + right.reversed()
 }
 
@@ -46,12 +59,12 @@ fn link_side(
 ) -> List<Vector> {
   start = from.mix(to, reach(previous, from, to - from))
   end = to.mix(from, reach(own, to, from - to))
-  [sunk(previous, line, start, heading), start, end, sunk(own, line, end, heading)]
+  [into_white(previous, line, start, heading), start, end, into_white(own, line, end, heading)]
 }
 
 // A link's corner, moved along its end to the inner edge of the side's line. That line takes at
 // most a third of the end, so that a third stays white.
-fn inset(line: OutlineWidth, corner: Point, across: Point, along: Point) -> Vector {
+fn inner_corner(line: OutlineWidth, corner: Point, across: Point, along: Point) -> Vector {
   vector(corner).mix(vector(across), min(share(line, corner, across, along), 1.0 / 3.0))
 }
 
@@ -78,7 +91,7 @@ fn reach(ellipse: Ellipse, point: Vector, step: Vector) -> F64 {
 
 // Moves a point of the ellipse to the middle of its chord along `heading`, and then to the same
 // place in the white, which is the ellipse less its outline.
-fn sunk(ellipse: Ellipse, line: OutlineWidth, point: Vector, heading: Vector) -> Vector {
+fn into_white(ellipse: Ellipse, line: OutlineWidth, point: Vector, heading: Vector) -> Vector {
   center = vector(ellipse.center)
   start = (point - center).over(radii(ellipse))
   step = heading.over(radii(ellipse))

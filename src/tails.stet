@@ -1,7 +1,7 @@
 // Draws the tail for a balloon at a given place: a straight triangle that aims at the speaker.
 // A link is drawn much the same way, with a tail's base at each end.
 import vectors { vec2 }
-import ./gaps { Vector, nearest_point, vector }
+import ./gaps { Vector, nearest_point, radius_along, to_rim, vector }
 import ./geometry { Ellipse, Point }
 import ./outline { Outline }
 import ./page { Page, Speech, min_detail }
@@ -74,8 +74,6 @@ fn Target.open_fraction(self, start: Vector, path: Vector) -> F64 {
   fraction
 }
 
-pub fn radii(ellipse: Ellipse) -> Vector { vec2(F64(ellipse.rx), F64(ellipse.ry)) }
-
 fn pointing(ellipse: Ellipse, direction: Vector, reach: F64, sizes: Sizes) -> Tail? {
   Tail {
     base: try base_facing(ellipse, direction, base_width(ellipse, sizes)),
@@ -120,16 +118,4 @@ fn base_facing(ellipse: Ellipse, direction: Vector, width: F64) -> [Point; 2]? {
     try nearest_point(center + (root + left).map(value => value.trunc())),
     try nearest_point(center + (root + right).map(value => value.trunc())),
   ]
-}
-
-fn radius_along(ellipse: Ellipse, direction: Vector) -> F64 {
-  1.0 / direction.over(radii(ellipse)).length()
-}
-
-// The distance to the rim from a point inside the ellipse, given by its offset from the center.
-pub fn to_rim(ellipse: Ellipse, offset: Vector, direction: Vector) -> F64 {
-  start = offset.over(radii(ellipse))
-  step = direction.over(radii(ellipse))
-  discriminant = start.dot(step).powi(2) + step.length_squared() * (1.0 - start.length_squared())
-  (discriminant.sqrt() - start.dot(step)) / step.length_squared()
 }
