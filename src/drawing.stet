@@ -23,7 +23,9 @@ pub fn svg(page: Page, layout: [Balloon]) -> Html {
     guides.push("<circle cx='{speech.speaker.x}' cy='{speech.speaker.y}' r='3' fill='#c0392b'/>\n")
     if speech.joined { continue }
     end = page.chain_of(index).end
-    balloons.push(figure(index + 1, page.speeches[index..end], layout[index..end]))
+    balloons.push(
+      figure(index + 1, page.speeches[index..end], layout[index..end], page.style.outline_width)
+    )
   }
 
   """
@@ -53,9 +55,8 @@ fn polygon(corners: [Point], fill: Str, stroke: Str) -> Html {
 // All of a chain's ink is clipped to the shapes that were checked, since a face may be a hair
 // outside them. So the outline lies inside their edge: each ellipse is black, under a smaller white
 // one. Tails and links, the chain's necks, go between the two.
-fn figure(number: Int, speeches: [Speech], chain: [Balloon]) -> Html {
+fn figure(number: Int, speeches: [Speech], chain: [Balloon], line: OutlineWidth) -> Html {
   var rims = List<Html>(), insides = List<Html>(), words = List<Html>()
-  line = speeches[0].outline_width
   for index, balloon in chain {
     Ellipse { center, rx, ry } = balloon.ellipse
     rims.push("<ellipse cx='{center.x}' cy='{center.y}' rx='{rx}' ry='{ry}'/>")

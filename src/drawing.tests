@@ -14,7 +14,7 @@ test "a speech's outline and words are all inside a clip of its checked shapes" 
     evidence: Evidence { ellipse: [], tail: [] },
   }
 
-  expect figure(7, [sample()], [balloon]).text().lines() == [
+  expect figure(7, [sample()], [balloon], 1).text().lines() == [
     "<clipPath id='balloon-7'><ellipse cx='100' cy='60' rx='71' ry='36'/>"
       + "<polygon points='92,90 100,144 108,90'/></clipPath>",
     "<g clip-path='url(#balloon-7)'><title>a</title><ellipse cx='100' cy='60' rx='71' ry='36'/>",
@@ -44,7 +44,7 @@ test "an inset that's read first can be seen through the panel around it" {
 }
 
 // The lines of a chain's figure, with an outline_width of `line`.
-fn chain_of_two(line: Int) -> List<Text> {
+fn chain_of_two(line: OutlineWidth) -> List<Text> {
   said = [speech("a", 1, (92, 42), (300, 200)), joined(speech("b", 2, (92, 42), (300, 200)))]
   source = page_text([panel(rectangle(0, 0, 600, 400), said)])
   speeches = page_file.parse(with_outline(source, "{line}")).speeches
@@ -60,7 +60,7 @@ fn chain_of_two(line: Int) -> List<Text> {
     },
   ]
 
-  figure(1, speeches, chain).text().lines().map(row => "{row}")
+  figure(1, speeches, chain, line).text().lines().map(row => "{row}")
 }
 
 test "a chain with an outline_width of 1 is drawn as it was before there was such a style" {

@@ -36,11 +36,15 @@ pub data Speech {
   text: Text,
   width: Length,
   height: Length,
-  padding: Margin,
-  outline_width: OutlineWidth,
   rx: Radius,
   ry: Radius,
-} where is_snug(rx, width, padding, outline_width) and is_snug(ry, height, padding, outline_width)
+}
+
+// Its radii are those that this style gives its block of text.
+pub fn Speech.is_fitted_to(self, style: Style) -> Bool {
+  is_snug(@rx, @width, style.padding, style.outline_width)
+    and is_snug(@ry, @height, style.padding, style.outline_width)
+}
 
 // The radius is the least that's above the padded side over √2, or `min_detail` if that's more.
 // An outline lies inside the ellipse, so each unit of it after the first adds one. With less the
@@ -63,6 +67,7 @@ pub data Page {
 }
   where every i in 1..speeches.size { speeches[i - 1].turn < speeches[i].turn }
     and every i in 0..speeches.size { not speeches[i].joined or can_join(speeches, i) }
+    and every i in 0..speeches.size { speeches[i].is_fitted_to(style) }
 
 // Whether the speech at `index` follows one by the same speaker, in the same panel.
 pub fn can_join(by_turn: [Speech], index: Int) -> Bool {
@@ -109,15 +114,15 @@ pub fn radius_for(side: Length, padding: Margin, outline_width: OutlineWidth) ->
 
 // The ellipse covers every spot of the speech's block of text and of the padding around it, when
 // that's centered in it.
-pub spec fn Speech.fits_in(self, ellipse: Ellipse) -> Bool {
+pub spec fn Speech.fits_in(self, ellipse: Ellipse, padding: Margin) -> Bool {
   every spot: Spot {
-    if @block_covers(ellipse.center, spot) { ellipse.covers(spot) }
+    if @block_covers(ellipse.center, padding, spot) { ellipse.covers(spot) }
   }
 }
 
-pub spec fn Speech.block_covers(self, center: Point, spot: Spot) -> Bool {
-  width = (@width + 2 * @padding) * spot.scale
-  height = (@height + 2 * @padding) * spot.scale
+pub spec fn Speech.block_covers(self, center: Point, padding: Margin, spot: Spot) -> Bool {
+  width = (@width + 2 * padding) * spot.scale
+  height = (@height + 2 * padding) * spot.scale
   spot.scale > 0
     and -width <= 2 * (spot.x - center.x * spot.scale) <= width
     and -height <= 2 * (spot.y - center.y * spot.scale) <= height
@@ -126,27 +131,28 @@ pub spec fn Speech.block_covers(self, center: Point, spot: Spot) -> Bool {
 pub fn Speech.ellipse_at(self, center: Point) -> Ellipse { Ellipse { center, rx: @rx, ry: @ry } }
 
 // The text fits without the room that a thick outline adds.
-pub proof fn text_fits(speech: Speech, ellipse: Ellipse) {
-  require ellipse.rx > speech.rx - speech.outline_width
-  require ellipse.ry > speech.ry - speech.outline_width
-  claim speech.fits_in(ellipse)
+pub proof fn text_fits(speech: Speech, style: Style, ellipse: Ellipse) {
+  require speech.is_fitted_to(style)
+  require ellipse.rx > speech.rx - style.outline_width
+  require ellipse.ry > speech.ry - style.outline_width
+  claim speech.fits_in(ellipse, style.padding)
 
-  squares_grow(speech.rx - speech.outline_width + 1, ellipse.rx)
-  squares_grow(speech.ry - speech.outline_width + 1, ellipse.ry)
+  squares_grow(speech.rx - style.outline_width + 1, ellipse.rx)
+  squares_grow(speech.ry - style.outline_width + 1, ellipse.ry)
   prove every spot: Spot {
-    if speech.block_covers(ellipse.center, spot) { ellipse.covers(spot) }
+    if speech.block_covers(ellipse.center, style.padding, spot) { ellipse.covers(spot) }
   } by {
     takes_half(
       spot.x - ellipse.center.x * spot.scale,
       spot.scale,
-      speech.width + 2 * speech.padding,
+      speech.width + 2 * style.padding,
       ellipse.rx,
       ellipse.ry,
     )
     takes_half(
       spot.y - ellipse.center.y * spot.scale,
       spot.scale,
-      speech.height + 2 * speech.padding,
+      speech.height + 2 * style.padding,
       ellipse.ry,
       ellipse.rx,
     )

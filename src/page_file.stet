@@ -90,8 +90,6 @@ spec fn PageEntry.has_speech(self, index: Int, listed: SpeechEntry, speech: Spee
     and speech.text == (listed.text else listed.id)
     and speech.width == listed.width
     and speech.height == listed.height
-    and speech.padding == @style.padding
-    and speech.outline_width == @style.outline_width
 }
 
 // A name means one speech, and a later speech is never in an earlier panel.
@@ -137,8 +135,6 @@ fn fitted(entry: SpeechEntry, panel: Panel, style: Style) -> Speech {
     text: entry.text else entry.id,
     width: entry.width,
     height: entry.height,
-    padding: style.padding,
-    outline_width: style.outline_width,
     rx: radius_for(entry.width, style.padding, style.outline_width),
     ry: radius_for(entry.height, style.padding, style.outline_width),
   }

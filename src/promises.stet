@@ -173,7 +173,7 @@ pub proof fn replies_are_read_later(page: Page, layout: [Balloon], i: Size, j: S
 pub proof fn no_text_spills(page: Page, layout: [Balloon], i: Size, spot: Spot) {
   require is_valid(page, layout), i < page.speeches.size
   claim i < layout.size and layout[i].id == page.speeches[i].id
-  claim if page.speeches[i].block_covers(layout[i].ellipse.center, spot) {
+  claim if page.speeches[i].block_covers(layout[i].ellipse.center, page.style.padding, spot) {
     layout[i].ellipse.covers(spot)
   }
 }
@@ -184,13 +184,15 @@ pub proof fn outlines_leave_room_for_text(page: Page, layout: [Balloon], i: Size
   require is_valid(page, layout), i < layout.size
 
   spec outer = layout[i].ellipse
-  spec line = page.speeches[i].outline_width
+  spec line = page.style.outline_width
   spec inner = Ellipse { ..outer, rx: outer.rx - line + 1, ry: outer.ry - line + 1 }
 
   claim outer.rx > line and outer.ry > line
-  claim if page.speeches[i].block_covers(outer.center, spot) { inner.covers(spot) }
+  claim if page.speeches[i].block_covers(outer.center, page.style.padding, spot) {
+    inner.covers(spot)
+  }
 
-  text_fits(page.speeches[i], inner)
+  text_fits(page.speeches[i], page.style, inner)
 }
 
 spec fn is_in_line(spot: Spot, from: Point, to: Point) -> Bool {

@@ -121,7 +121,7 @@ pub spec fn is_well_placed(page: Page, speech: Speech, balloon: Balloon) -> Bool
   balloon.id == speech.id
     and balloon.ellipse.rx == speech.rx
     and balloon.ellipse.ry == speech.ry
-    and speech.fits_in(balloon.ellipse)
+    and speech.fits_in(balloon.ellipse, page.style.padding)
     and is_in_the_clear(page, speech, :ellipse(balloon.ellipse))
     and if balloon.tail is some(tail) {
       is_attached(page, balloon.ellipse, tail)

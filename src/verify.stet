@@ -47,11 +47,12 @@ pub fn faults(page: Page, layout: [Balloon]) -> List<Fault> {
 }
 
 fn own_flaw(page: Page, speech: Speech, balloon: Balloon) -> Flaw? {
+  require speech.is_fitted_to(page.style)
   claim if result is none { rules.is_well_placed(page, speech, balloon) }
 
   if balloon.id != speech.id { return :missing }
   if balloon.ellipse != speech.ellipse_at(balloon.ellipse.center) { return :wrong_size }
-  proof text_fits(speech, balloon.ellipse)
+  proof text_fits(speech, page.style, balloon.ellipse)
   if trespass(page, speech, balloon, :ellipse) is some(flaw) { return flaw }
   if trespass(page, speech, balloon, :tail) is some(flaw) { return flaw }
   tail = try balloon.tail
