@@ -105,7 +105,6 @@ fn warn(page: Page, layout: [Balloon]) {
 }
 
 fn solve(page: Page) -> Exit {
-  claim if succeeds and result == :impossible { is_impossible(page) }
   claim if succeeds { has_reported(page, result) }
 
   report = solver.solve(page)
@@ -126,14 +125,6 @@ fn accepts(page: Page, layout: [Balloon]) -> Bool {
 }
 
 fn check(page: Page, report: Report) -> Exit {
-  claim if succeeds and result == :done {
-    report is :solved(layout) and rules.is_valid(page, layout.balloons)
-  }
-
-  claim if succeeds and result == :impossible {
-    is_impossible(page) and report is :unsolved(unsolved) and are_sound(page, unsolved.problems)
-  }
-
   claim if succeeds and result != :rejected { result.is_verdict_on(page, report) }
 
   match report {

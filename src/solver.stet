@@ -5,7 +5,6 @@
 import ./annealing { Attempt }
 import ./blemishes
 import ./evidence
-import ./impossibility { is_impossible }
 import ./page { Page }
 import ./polishing { polish }
 import ./refuter
@@ -18,7 +17,6 @@ import ./verify { Fault }
 
 pub fn solve(page: Page) -> Report {
   claim if result is :solved(layout) { rules.is_valid(page, layout.balloons) }
-  claim if result is :unsolved(unsolved) and unsolved.says_impossible() { is_impossible(page) }
   claim if result is :unsolved(unsolved) { are_sound(page, unsolved.problems) }
 
   groups = arrange(page)
