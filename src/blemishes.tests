@@ -1,8 +1,7 @@
 import ./evidence
 import ./geometry { Coordinate, Point }
-import ./page_file
 import ./rules { Evidence, Link, Tail }
-import ./samples { in_print, joined, page_of, page_text, panel, rectangle, speech }
+import ./samples { joined, page_of, panel, print_style, rectangle, said, speech }
 import ./verify
 
 type Pair = (Coordinate, Coordinate)
@@ -34,7 +33,6 @@ fn warnings(page: Page, sketches: [Sketch]) -> List<Text> {
   warnings_of(page, drawn(page, sketches))
 }
 
-fn said(id: Str, turn: Int, speaker: (Int, Int)) -> Text { speech(id, turn, (92, 42), speaker) }
 fn host(speeches: [Text]) -> Text { panel(rectangle(0, 0, 600, 400), speeches) }
 
 // A balloon that's 74 units above its speaker.
@@ -64,7 +62,7 @@ test "a balloon may cover the speaker of another panel" {
 test "a tail is too short if it ends within a quarter of tail_width, rounded down" {
   short = `the tail of "a" is too short to see`
   narrow = panel(rectangle(0, 0, 240, 400), [speech("a", 1, (100, 168), (412, 72))])
-  expect warnings(page_file.parse(in_print(page_text([narrow]))), [
+  expect warnings(page_of([narrow], style: print_style), [
     ((118, 166), (218, 166), (200, 108), (217, 134)),
   ]) == [short]
 

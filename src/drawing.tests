@@ -1,9 +1,8 @@
-import ./page_file
 import ./rules { Evidence }
-import ./samples { joined, page_of, page_text, panel, rectangle, speech, with_outline }
+import ./samples { joined, page_of, panel, rectangle, said, style_of }
 
 fn sample() -> Speech {
-  page_of([panel(rectangle(0, 0, 200, 300), [speech("a", 1, (92, 42), (100, 150))])]).speeches[0]
+  page_of([panel(rectangle(0, 0, 200, 300), [said("a", 1, (100, 150))])]).speeches[0]
 }
 
 test "a speech's outline and words are all inside a clip of its checked shapes" {
@@ -45,9 +44,9 @@ test "an inset that's read first can be seen through the panel around it" {
 
 // The lines of a chain's figure, with an outline_width of `line`.
 fn chain_of_two(line: OutlineWidth) -> List<Text> {
-  said = [speech("a", 1, (92, 42), (300, 200)), joined(speech("b", 2, (92, 42), (300, 200)))]
-  source = page_text([panel(rectangle(0, 0, 600, 400), said)])
-  speeches = page_file.parse(with_outline(source, "{line}")).speeches
+  turns = [said("a", 1, (300, 200)), joined(said("b", 2, (300, 200)))]
+  style = style_of("outline_width", "{line}")
+  speeches = page_of([panel(rectangle(0, 0, 600, 400), turns)], style: style).speeches
   evidence = Evidence { ellipse: [] }
   chain = [
     Balloon { id: "a", ellipse: speeches[0].ellipse_at(Point(100, 60)), evidence },

@@ -1,9 +1,7 @@
+import ./samples { circle }
+
 type Small = Int where -8 <= it <= 8
 type SmallRadius = Int where 1 <= it <= 6
-
-fn circle(x: Coordinate, y: Coordinate, radius: Radius) -> Shape {
-  :ellipse(Ellipse { center: Point(x, y), rx: radius, ry: radius })
-}
 
 test "a tangent line doesn't count as clear" {
   expect not circle(0, 0, 5).is_before(Line { a: 3, b: 4, c: 25 })

@@ -1,9 +1,9 @@
 import ./page { Direction }
-import ./samples { page_of, panel, rectangle, speech }
+import ./samples { page_of, panel, rectangle, said }
 
 // Each ellipse measures 142 by 72.
 fn two_in(width: Int, height: Int, faces: [Text] = []) -> Page {
-  speeches = [speech("a", 1, (92, 42), (1, 1)), speech("b", 2, (92, 42), (width - 1, height - 1))]
+  speeches = [said("a", 1, (1, 1)), said("b", 2, (width - 1, height - 1))]
   page_of([panel(rectangle(0, 0, width, height), speeches)], faces)
 }
 

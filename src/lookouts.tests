@@ -1,10 +1,10 @@
-import ./samples { page_of, panel, rectangle, speech }
+import ./samples { page_of, panel, rectangle, said }
 import ./scenes { Scene }
 import ./sizes { Sizes }
 
 test "an inset repels the balloons around it, and not its own, even if it's flush with a corner" {
-  host = panel(rectangle(0, 0, 900, 900), [speech("a", 1, (92, 42), (450, 700))])
-  inset = panel(rectangle(500, 500, 900, 900), [speech("b", 2, (92, 42), (700, 800))])
+  host = panel(rectangle(0, 0, 900, 900), [said("a", 1, (450, 700))])
+  inset = panel(rectangle(500, 500, 900, 900), [said("b", 2, (700, 800))])
   both = page_of([host, inset])
   expect cost_at(both, 0, Point(700, 700)) > cost_at(page_of([host]), 0, Point(700, 700))
   expect cost_at(both, 1, Point(700, 700)) == cost_at(page_of([inset]), 0, Point(700, 700))

@@ -1,11 +1,11 @@
 // These tests run the real main on a simulated machine.
 import server/scenarios { CommandResult, run_command, write_file }
-import ./samples { joined, page_text, panel, rectangle, speech, with_outline }
+import ./samples { joined, page_text, panel, rectangle, said, speech, style_of }
 
 fn with_tool(scene: fn()) { scenarios.run(main, autostart: false, scene) }
 
-fn monologue(faces: [Text] = []) -> Text {
-  page_text([panel(rectangle(0, 0, 200, 300), [speech("a", 1, (92, 42), (100, 150))])], faces)
+fn monologue(faces: [Text] = [], style: Str? = none) -> Text {
+  page_text([panel(rectangle(0, 0, 200, 300), [said("a", 1, (100, 150))])], faces, style: style)
 }
 
 const box = `[{"a":1,"b":0,"c":172},{"a":-1,"b":0,"c":-28},{"a":0,"b":1,"c":97},{"a":0,"b":1,"c":149},{"a":0,"b":-1,"c":-23}]`
@@ -89,7 +89,7 @@ test "an impossible page names its balloons, with a proof that holds for that pa
 test "a true proof is rejected if it names the wrong balloon, even beside one that holds"
     with scenarios {
   with_tool(() => {
-    speeches = [speech("small", 1, (92, 42), (100, 150)), speech("huge", 2, (400, 42), (100, 150))]
+    speeches = [said("small", 1, (100, 150)), speech("huge", 2, (400, 42), (100, 150))]
     write_file("page", page_text([panel(rectangle(0, 0, 200, 300), speeches)]))
     (names, exit_code) = each(
       (["huge"], 3),
@@ -128,7 +128,7 @@ test "one proof makes the exit code 3, and the panel that was given up on is sti
     with scenarios {
   with_tool(() => {
     panels = [
-      panel(rectangle(0, 0, 200, 300), [speech("a", 1, (92, 42), (100, 150))]),
+      panel(rectangle(0, 0, 200, 300), [said("a", 1, (100, 150))]),
       panel(rectangle(300, 0, 500, 300), [speech("huge", 2, (400, 42), (400, 150))]),
     ]
     write_file("page", page_text(panels, [
@@ -173,9 +173,9 @@ test "a search that gives up suggests joins, and the page is solved once they're
 test "a join past a reply, or into another panel, exits with 2 and names the speech"
     with scenarios {
   with_tool(() => {
-    greeting = speech("greeting", 1, (92, 42), (300, 300))
-    reply = speech("reply", 2, (92, 42), (500, 300))
-    afterthought = joined(speech("afterthought", 3, (92, 42), (300, 300)))
+    greeting = said("greeting", 1, (300, 300))
+    reply = said("reply", 2, (500, 300))
+    afterthought = joined(said("afterthought", 3, (300, 300)))
     panels: List<Text> = each(
       [panel(rectangle(0, 0, 600, 400), [greeting, afterthought, reply])],
       [
@@ -194,7 +194,7 @@ test "an outline_width that isn't a whole number from 1 to 100 exits with 2" wit
   with_tool(() => {
     write_file("report", report_by_hand())
     for width in ["0", "-1", "101", "2.5", `"3"`, "null", "true", "99999999999999999999"] {
-      write_file("page", with_outline(monologue(), width))
+      write_file("page", monologue(style: style_of("outline_width", width)))
       for command in ["solve page", "check page report", "draw page report"] {
         refused = run_command(command)
         expect (refused.exit_code, refused.stdout) == (2, "")
@@ -217,8 +217,8 @@ test "an outline_width of 1 changes nothing, and a thicker one needs a layout of
     with scenarios {
   with_tool(() => {
     write_file("page", monologue())
-    write_file("thin", with_outline(monologue(), "1"))
-    write_file("thick", with_outline(monologue(), "2"))
+    write_file("thin", monologue(style: style_of("outline_width", "1")))
+    write_file("thick", monologue(style: style_of("outline_width", "2")))
     write_file("report", report_by_hand())
     expect run_command("solve thin") == run_command("solve page")
     expect run_command("check thin report").exit_code == 0
@@ -231,13 +231,13 @@ test "an outline_width of 1 changes nothing, and a thicker one needs a layout of
 test "a verdict that needs no ellipse to fit holds at any outline_width" with scenarios {
   with_tool(() => {
     border = rectangle(0, 0, 600, 400)
-    write_file("silent", with_outline(page_text([panel(border, [])]), "100"))
+    write_file("silent", page_text([panel(border, [])], style: style_of("outline_width", "100")))
     write_file("empty", `{"status":"solved","balloons":[]}`)
     expect run_command("check silent empty")
       == CommandResult { stdout: "verified: 0 balloons, and every rule holds\n" }
 
-    wide = page_text([panel(border, [speech("a", 1, (900, 42), (300, 200))])])
-    write_file("wide", with_outline(wide, "3"))
+    wide = panel(border, [speech("a", 1, (900, 42), (300, 200))])
+    write_file("wide", page_text([wide], style: style_of("outline_width", "3")))
     write_file("proof", "\{\"status\":\"unsolved\",\"problems\":[{no_room_for("a")}]}")
     expect run_command("check wide proof")
       == CommandResult { exit_code: 3, stdout: "verified: the page has no layout\n" }
@@ -246,20 +246,20 @@ test "a verdict that needs no ellipse to fit holds at any outline_width" with sc
 
 test "a tight panel gets the whole outline, or no layout" with scenarios {
   with_tool(() => {
-    tight = page_text([panel(rectangle(0, 0, 158, 88), [speech("a", 1, (92, 42), (157, 87))])])
-    write_file("page", with_outline(tight, "8"))
+    tight = panel(rectangle(0, 0, 158, 88), [said("a", 1, (157, 87))])
+    write_file("page", page_text([tight], style: style_of("outline_width", "8")))
     write_file("report", run_command("solve page").stdout)
     picture = run_command("draw page report").stdout
     expect picture.contains("<ellipse cx='79' cy='44' rx='78' ry='43'/>")
     expect picture.contains("<ellipse cx='79' cy='44' rx='70' ry='35' fill='white'/>")
-    write_file("thicker", with_outline(tight, "9"))
+    write_file("thicker", page_text([tight], style: style_of("outline_width", "9")))
     expect run_command("solve thicker").exit_code == 3
   })
 }
 
 test "solve and check warn of a blemish that can't be avoided, and draw doesn't" with scenarios {
   with_tool(() => {
-    tight = panel(rectangle(0, 0, 144, 74), [speech("a", 1, (92, 42), (143, 73))])
+    tight = panel(rectangle(0, 0, 144, 74), [said("a", 1, (143, 73))])
     write_file("page", page_text([tight, panel(rectangle(60, 30, 80, 40), [])]))
     warning = "balloons: warning: the balloon of \"a\" covers panel 2\n"
     solved = run_command("solve page")

@@ -1,12 +1,9 @@
 import math { pi }
-import ./geometry { Coordinate, Ellipse }
+import ./geometry { Coordinate }
+import ./samples { circle }
 
 fn outline_of(corners: [(Coordinate, Coordinate)]) -> Outline {
   Outline { corners: corners.map(((x, y)) => Point(x, y)) }
-}
-
-fn circle(x: Coordinate, y: Coordinate, radius: geometry.Radius) -> Shape {
-  :ellipse(Ellipse { center: Point(x, y), rx: radius, ry: radius })
 }
 
 // The four sides of a square around (x, y).

@@ -1,7 +1,6 @@
-import ./samples { joined, page_of, page_text, panel, rectangle, speech, with_outline }
+import ./samples { joined, page_of, page_text, panel, rectangle, said, speech, style_of }
 
 fn square_panel(speeches: [Text]) -> Text { panel(rectangle(0, 0, 300, 300), speeches) }
-fn said(id: Str, turn: Int) -> Text { speech(id, turn, (92, 42), (50, 50)) }
 
 fn refusal(source: Str) -> Text {
   _ = parse(source) catch e { return e.reason }
@@ -16,9 +15,8 @@ test "speeches are sorted by turn, and get the least ellipse around their padded
 
 test "the page's own padding goes on both sides of the text" {
   (padding, radii) = each((0, (66, 30)), (20, (94, 58)))
-  source = page_text([square_panel([said("a", 1)])])
-  styled = source.replace(`"faces"`, "\"style\":\{\"padding\":{padding}},\"faces\"")
-  fitted_speech = parse(styled).speeches[0]
+  style = style_of("padding", "{padding}")
+  fitted_speech = page_of([square_panel([said("a", 1)])], style: style).speeches[0]
   expect (fitted_speech.rx, fitted_speech.ry) == radii
 }
 
@@ -30,8 +28,9 @@ test "a radius is the least that will do" (side: Length, padding: page.Margin) {
 test "a thicker outline makes the ellipse larger, and leaves the same room inside it" {
   (size, inside) = each(((92, 42), (70, 35)), ((1, 1), (6, 6)))
   width = each(1, 2, 8, 100)
-  source = page_text([square_panel([speech("a", 1, size, (50, 50))])])
-  fitted_speech = parse(with_outline(source, "{width}")).speeches[0]
+  style = style_of("outline_width", "{width}")
+  fitted_speech =
+    page_of([square_panel([speech("a", 1, size, (50, 50))])], style: style).speeches[0]
   expect (fitted_speech.rx - width, fitted_speech.ry - width) == inside
 }
 
@@ -53,7 +52,7 @@ test "a joined speech has to follow one by its speaker, in its panel" {
   (first, last) = (said("a", 1), joined(said("c", 3)))
   expect refusal(page_text([square_panel([said("d", 4), last])]))
     == `"c" is joined, but no speech comes before it`
-  expect refusal(page_text([square_panel([first, last, speech("b", 2, (92, 42), (50, 51))])]))
+  expect refusal(page_text([square_panel([first, last, said("b", 2, (50, 51))])]))
     == `"c" is joined to "b", which has a different speaker`
   expect refusal(page_text([square_panel([first]), square_panel([last])]))
     == `"c" is joined to "a", which has a different panel`

@@ -1,11 +1,8 @@
-import ./samples { page_of, panel, rectangle, speech }
+import ./samples { page_of, panel, rectangle, said, speech }
 
 // Each ellipse measures 142 by 72.
 fn crowd(count: Size, corners: Str, faces: [Text] = []) -> Page {
-  page_of(
-    [panel(corners, List.filled_by(count, turn => speech("s{turn}", turn, (92, 42), (1, 1))))],
-    faces,
-  )
+  page_of([panel(corners, List.filled_by(count, turn => said("s{turn}", turn, (1, 1))))], faces)
 }
 
 // The sets that are proved impossible when the last speech is the suspect.
@@ -54,7 +51,7 @@ test "two balloons fit, but not in reading order" {
   // The large balloon only fits the bottom of this flask, and then leaves the neck for the other.
   flask = "[[50,0],[110,0],[110,100],[155,100],[155,180],[5,180],[5,100],[50,100]]"
   (turn, named) = each((2, 1), (0, 0))
-  speeches = [speech("large", 1, (92, 42), (1, 1)), speech("small", turn, (25, 25), (1, 1))]
+  speeches = [said("large", 1, (1, 1)), speech("small", turn, (25, 25), (1, 1))]
   expect named_in(page_of([panel(flask, speeches)])).size == named
 }
 

@@ -1,5 +1,5 @@
 import ./geometry { Point }
-import ./samples { joined, page_of, panel, rectangle, speech }
+import ./samples { joined, page_of, panel, rectangle, said }
 
 test "a verdict names its balloons, and the rules that its proof rests on" {
   witness = Point(0, 0)
@@ -21,15 +21,19 @@ test "a report can't be unsolved for no reason" {
   expect Report.parse(`{"status":"unsolved","problems":[]}`) fails
 }
 
-fn said(id: Str, turn: Int, speaker: Int) -> Text { speech(id, turn, (9, 9), (speaker, 0)) }
 fn gave_up_on(ids: [Text]) -> Problem { :gave_up(GaveUp { balloons: ids, faults: [] }) }
 
 test "joins are suggested just where they're allowed and missing, in panels that were given up on" {
   border = rectangle(0, 0, 99, 99)
   page = page_of([
-    panel(border, [said("a", 1, 1), joined(said("b", 2, 1)), said("c", 3, 1), said("d", 4, 2)]),
-    panel(border, [said("e", 5, 2), said("f", 6, 1), said("g", 7, 2)]),
-    panel(border, [said("h", 8, 1), said("i", 9, 1)]),
+    panel(border, [
+      said("a", 1, (1, 0)),
+      joined(said("b", 2, (1, 0))),
+      said("c", 3, (1, 0)),
+      said("d", 4, (2, 0)),
+    ]),
+    panel(border, [said("e", 5, (2, 0)), said("f", 6, (1, 0)), said("g", 7, (2, 0))]),
+    panel(border, [said("h", 8, (1, 0)), said("i", 9, (1, 0))]),
   ])
   (problems, pairs): (List<Problem>, List<Text>) = each(
     ([gave_up_on(["d"])], [`"c" to "b"`]),

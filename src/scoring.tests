@@ -1,9 +1,9 @@
 import ./geometry { Coordinate, Point }
-import ./samples { page_of, panel, rectangle, speech }
+import ./samples { page_of, panel, rectangle, said }
 import ./scenes { Scene }
 
 fn duet() -> Page {
-  speeches = [speech("a", 1, (92, 42), (100, 300)), speech("b", 2, (92, 42), (300, 300))]
+  speeches = [said("a", 1, (100, 300)), said("b", 2, (300, 300))]
   faces = [rectangle(70, 250, 130, 320), rectangle(270, 250, 330, 320)]
   page_of([panel(rectangle(0, 0, 400, 400), speeches)], faces)
 }

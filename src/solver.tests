@@ -1,9 +1,8 @@
 import ./gaps
 import ./geometry { Point }
 import ./page { Style }
-import ./page_file
 import ./scenes
-import ./samples { in_print, joined, page_of, page_text, panel, rectangle, speech }
+import ./samples { joined, page_of, panel, print_style, rectangle, said, speech }
 
 fn solved(page: Page) -> List<Balloon> {
   match solve(page) {
@@ -11,8 +10,6 @@ fn solved(page: Page) -> List<Balloon> {
     :unsolved(unsolved) => panic("{unsolved.problems[0].describe()}")
   }
 }
-
-fn said(id: Str, turn: Int, speaker: (Int, Int)) -> Text { speech(id, turn, (92, 42), speaker) }
 
 test "a silent page has an empty layout" {
   expect solved(page_of([])) == []
@@ -227,7 +224,7 @@ test "chains of overlapping panels keep clear of each other" {
 fn squeezed_in_print() -> Page {
   speeches = [speech("a", 1, (368, 168), (300, 440))]
   faces = [rectangle(200, 320, 400, 480)]
-  page_file.parse(in_print(page_text([panel(rectangle(0, 0, 600, 500), speeches)], faces[..])))
+  page_of([panel(rectangle(0, 0, 600, 500), speeches)], faces[..], style: print_style)
 }
 
 test "a print tail keeps its width if there's room for it close to the face" {
@@ -281,7 +278,7 @@ test "a balloon keeps off another speaker" {
 
 test "a tail in a tight print panel is long enough to see" {
   narrow = panel(rectangle(0, 0, 240, 400), [speech("a", 1, (100, 168), (412, 72))])
-  expect blemishes_in(page_file.parse(in_print(page_text([narrow])))) == []
+  expect blemishes_in(page_of([narrow], style: print_style)) == []
   expect blemishes_in(squeezed_in_print()) == []
 }
 
@@ -308,8 +305,8 @@ test "where one print tail has to be narrowed, the panel's others aren't" {
   // The first speaker can only be reached down a slit between two faces.
   speeches = [said("a", 1, (150, 380)), said("b", 2, (800, 380))]
   faces = [rectangle(0, 140, 138, 400), rectangle(162, 140, 500, 400)]
-  source = in_print(page_text([panel(rectangle(0, 0, 1000, 400), speeches)], faces[..]))
-  bases = solved(page_file.parse(source)).filter_map(balloon => balloon.tail?.base)
+  page = page_of([panel(rectangle(0, 0, 1000, 400), speeches)], faces[..], style: print_style)
+  bases = solved(page).filter_map(balloon => balloon.tail?.base)
   expect bases[0][0].distance_squared(bases[0][1]) <= 16 * 16
   expect bases[1][0].distance_squared(bases[1][1]) >= 56 * 56
 }

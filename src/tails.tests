@@ -59,8 +59,8 @@ type GridPoint = (Cell, Cell)
 // A page with a notched panel and one face. `flip` multiplies each x and y.
 fn flipped_page(face: [GridPoint; 3], speaker: GridPoint, flip: (Int, Int)) -> Page {
   border: List<GridPoint> = [(-2, -2), (2, -2), (2, 2), (1, 2), (0, 0), (-1, 2), (-2, 2)]
-  said = speech("a", 1, (9, 9), (100 * speaker.0 * flip.0, 100 * speaker.1 * flip.1))
-  page_of([panel(flipped_outline(border, flip), [said])], [flipped_outline(face, flip)])
+  entry = speech("a", 1, (9, 9), (100 * speaker.0 * flip.0, 100 * speaker.1 * flip.1))
+  page_of([panel(flipped_outline(border, flip), [entry])], [flipped_outline(face, flip)])
 }
 
 fn flipped_outline(corners: [GridPoint], flip: (Int, Int)) -> Text {

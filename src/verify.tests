@@ -1,11 +1,11 @@
 import ./evidence
 import ./geometry { Coordinate, Line }
 import ./rules { Evidence }
-import ./samples { joined, page_of, panel, rectangle, speech }
+import ./samples { joined, page_of, panel, rectangle, said }
 
 // Two speakers stand side by side, at x = 100 and x = 300.
 fn duet(more_faces: [Text] = [], direction: Str = "left_to_right", top: Int = 0) -> Page {
-  speeches = [speech("a", 1, (92, 42), (100, 200)), speech("b", 2, (92, 42), (300, 200))]
+  speeches = [said("a", 1, (100, 200)), said("b", 2, (300, 200))]
   var faces: List<Text> = [rectangle(70, 150, 130, 220), rectangle(270, 150, 330, 220)]
   faces.extend(more_faces)
   page_of([panel(rectangle(0, top, 400, 300), speeches)], faces, direction)
@@ -145,9 +145,9 @@ test "a fault's message names the balloons that are at fault" {
 // One speaker has three turns in a chain.
 fn soliloquy(faces: [Text] = [], border: Str = "[[0,0],[600,0],[600,300],[0,300]]") -> Page {
   speeches = [
-    speech("a", 1, (92, 42), (300, 150)),
-    joined(speech("b", 2, (92, 42), (300, 150))),
-    joined(speech("c", 3, (92, 42), (300, 150))),
+    said("a", 1, (300, 150)),
+    joined(said("b", 2, (300, 150))),
+    joined(said("c", 3, (300, 150))),
   ]
   page_of([panel(border, speeches)], faces)
 }
