@@ -11,10 +11,43 @@ fn solved(page: Page) -> List<Balloon> {
   }
 }
 
+// From the middle of the base to the tip. The search aims for twice `tail_width`, which is 32.
+fn tail_length(balloon: Balloon) -> F64 {
+  Tail { base, tip } = balloon.tail else panic("this balloon has a tail")
+  F64(base[0].x + base[1].x - 2 * tip.x).hypot(F64(base[0].y + base[1].y - 2 * tip.y)) / 2.0
+}
+
+fn blemishes_in(page: Page) -> List<blemishes.Blemish> { blemishes.find(page, solved(page)) }
+
+// Placing balloons
+
 test "a silent page has an empty layout" {
   expect solved(page_of([])) == []
   expect solved(page_of([panel(rectangle(0, 0, 9, 9), [])])) == []
 }
+
+test "a balloon finds the only place that it fits" {
+  page = page_of([panel(rectangle(0, 0, 144, 74), [said("a", 1, (143, 73))])])
+  expect solved(page)[0].ellipse.center == Point(72, 37)
+}
+
+test "the first speaker may stand on either side, in either reading direction" {
+  (first, second) = each((100, 400), (400, 100))
+  speeches = [said("a", 1, (first, 300)), said("b", 2, (second, 300))]
+  faces = [rectangle(70, 250, 130, 320), rectangle(370, 250, 430, 320)]
+  direction = each("left_to_right", "right_to_left")
+  expect solved(page_of([panel(rectangle(0, 0, 500, 400), speeches)], faces, direction)).size == 2
+}
+
+test "a speaker on the outline of a face is in that face, though the panel crops it there" {
+  page = page_of(
+    [panel(rectangle(0, 0, 400, 400), [said("a", 1, (200, 400))])],
+    [rectangle(150, 300, 250, 400)],
+  )
+  expect solve(page) is :solved(_)
+}
+
+// Short tails, and spacing
 
 test "with room to spare, a balloon is above its speaker on a short tail" {
   reach = each(500, 1_000_000)
@@ -25,12 +58,6 @@ test "with room to spare, a balloon is above its speaker on a short tail" {
   balloon = solved(page)[0]
   expect balloon.ellipse.center.y < 0
   expect balloon.tail is some(tail) and tail.tip.distance_squared(tail.base[0]) < 40 * 40
-}
-
-// From the middle of the base to the tip. The search aims for twice `tail_width`, which is 32.
-fn tail_length(balloon: Balloon) -> F64 {
-  Tail { base, tip } = balloon.tail else panic("this balloon has a tail")
-  F64(base[0].x + base[1].x - 2 * tip.x).hypot(F64(base[0].y + base[1].y - 2 * tip.y)) / 2.0
 }
 
 // People stand in a row, at x = 200, 450 and 700. `speakers` says who has each turn.
@@ -70,6 +97,8 @@ test "with room to spare, the balloons of one speaker keep the style's spacing" 
   }
 }
 
+// Tight panels, and print tails
+
 fn cramped(width: Int, height: Int) -> Page {
   speeches = [said("a", 1, (60, height - 40)), said("b", 2, (width - 60, height - 40))]
   faces = [60, width - 60].map(x => rectangle(x - 35, height - 110, x + 35, height - 20))
@@ -99,72 +128,30 @@ test "no size in the style loses a layout by being generous" {
   expect solve(generous) is :solved(_)
 }
 
-test "a balloon finds the only place that it fits" {
-  page = page_of([panel(rectangle(0, 0, 144, 74), [said("a", 1, (143, 73))])])
-  expect solved(page)[0].ellipse.center == Point(72, 37)
+fn squeezed_in_print() -> Page {
+  speeches = [speech("a", 1, (368, 168), (300, 440))]
+  faces = [rectangle(200, 320, 400, 480)]
+  page_of([panel(rectangle(0, 0, 600, 500), speeches)], faces[..], style: print_style)
 }
 
-test "the first speaker may stand on either side, in either reading direction" {
-  (first, second) = each((100, 400), (400, 100))
-  speeches = [said("a", 1, (first, 300)), said("b", 2, (second, 300))]
-  faces = [rectangle(70, 250, 130, 320), rectangle(370, 250, 430, 320)]
-  direction = each("left_to_right", "right_to_left")
-  expect solved(page_of([panel(rectangle(0, 0, 500, 400), speeches)], faces, direction)).size == 2
+test "a print tail keeps its width if there's room for it close to the face" {
+  expect solved(squeezed_in_print())[0].tail is some(Tail { base: [left, right], .. })
+    and left.distance_squared(right) >= 60 * 60
 }
 
-test "balloons of overlapping panels keep clear of each other" {
-  border = rectangle(0, 0, 500, 400)
-  page = page_of([
-    panel(border, [said("a", 1, (250, 300))]),
-    panel(rectangle(600, 0, 900, 400), [said("b", 2, (750, 300))]),
-    panel(border, [said("c", 3, (250, 300))]),
-  ])
+test "where one print tail has to be narrowed, the panel's others aren't" {
+  set_time_limit(120s)
 
-  expect solved(page).map(balloon => balloon.id) == ["a", "b", "c"]
+  // The first speaker can only be reached down a slit between two faces.
+  speeches = [said("a", 1, (150, 380)), said("b", 2, (800, 380))]
+  faces = [rectangle(0, 140, 138, 400), rectangle(162, 140, 500, 400)]
+  page = page_of([panel(rectangle(0, 0, 1000, 400), speeches)], faces[..], style: print_style)
+  bases = solved(page).filter_map(balloon => balloon.tail?.base)
+  expect bases[0][0].distance_squared(bases[0][1]) <= 16 * 16
+  expect bases[1][0].distance_squared(bases[1][1]) >= 56 * 56
 }
 
-test "a speaker on the outline of a face is in that face, though the panel crops it there" {
-  page = page_of(
-    [panel(rectangle(0, 0, 400, 400), [said("a", 1, (200, 400))])],
-    [rectangle(150, 300, 250, 400)],
-  )
-  expect solve(page) is :solved(_)
-}
-
-test "a speaker who's walled in makes the search give up, on that balloon alone" {
-  ring = "[[200,200],[300,200],[300,300],[200,300],[200,200],[210,210],[210,290],[290,290],[290,210],[210,210]]"
-  speeches = [said("a", 1, (500, 120)), said("b", 2, (250, 250))]
-  report = solve(page_of([panel(rectangle(0, 0, 600, 400), speeches)], [ring]))
-  expect report is :unsolved(Unsolved { problems: [:gave_up(GaveUp { balloons: ["b"], .. })] })
-}
-
-test "each panel that fails gets its own verdict, which leaves out the innocent" {
-  page = page_of([
-    panel(rectangle(0, 0, 400, 400), [
-      said("a", 1, (200, 300)),
-      speech("huge", 2, (400, 42), (200, 300)),
-    ]),
-    panel(rectangle(500, 0, 900, 400), [said("b", 3, (700, 300))]),
-    panel(rectangle(0, 500, 200, 600), [said("c", 4, (1, 501)), said("d", 5, (199, 599))]),
-  ])
-
-  expect solve(page) is :unsolved(Unsolved {
-    problems: [
-      :impossible(Impossible { balloons: ["huge"], .. }),
-      :impossible(Impossible { balloons: ["c", "d"], .. }),
-    ],
-  })
-}
-
-test "a balloon that spills over the next panel doesn't get that panel blamed" {
-  page = page_of([
-    panel(rectangle(0, 0, 200, 200), [speech("huge", 1, (900, 400), (100, 180))]),
-    panel(rectangle(200, 0, 400, 200), [said("b", 2, (300, 180))]),
-  ])
-
-  expect solve(page)
-    is :unsolved(Unsolved { problems: [:impossible(Impossible { balloons: ["huge"], .. })] })
-}
+// Chains
 
 // One speaker says it all in one chain, from the foot of a panel that's too narrow for a row.
 fn column(count: Size, height: Int, direction: Str = "left_to_right") -> Page {
@@ -199,16 +186,17 @@ test "a chain is found with the narrowest links, the widest, and no spacing" {
   expect solve(Page { ..column(3, 480), style }) is :solved(_)
 }
 
-test "a chain whose ellipses don't fit is proved impossible" {
-  expect solve(column(2, 260))
-    is :unsolved(Unsolved { problems: [:impossible(Impossible { balloons: ["s0", "s1"], .. })] })
-}
+// Panels that overlap, and insets
 
-test "a page that fails only by its link isn't called impossible" {
-  // Each half of the panel holds one balloon, and a face runs right across between them.
-  speeches = [said("a", 1, (5, 5)), joined(said("b", 2, (5, 5)))]
-  page = page_of([panel(rectangle(0, 0, 160, 200), speeches)], [rectangle(0, 95, 160, 105)])
-  expect solve(page) is :unsolved(Unsolved { problems: [:gave_up(_)] })
+test "balloons of overlapping panels keep clear of each other" {
+  border = rectangle(0, 0, 500, 400)
+  page = page_of([
+    panel(border, [said("a", 1, (250, 300))]),
+    panel(rectangle(600, 0, 900, 400), [said("b", 2, (750, 300))]),
+    panel(border, [said("c", 3, (250, 300))]),
+  ])
+
+  expect solved(page).map(balloon => balloon.id) == ["a", "b", "c"]
 }
 
 test "chains of overlapping panels keep clear of each other" {
@@ -219,17 +207,6 @@ test "chains of overlapping panels keep clear of each other" {
   ])
 
   expect solved(page).map(balloon => balloon.link is not none) == [false, true, false, true]
-}
-
-fn squeezed_in_print() -> Page {
-  speeches = [speech("a", 1, (368, 168), (300, 440))]
-  faces = [rectangle(200, 320, 400, 480)]
-  page_of([panel(rectangle(0, 0, 600, 500), speeches)], faces[..], style: print_style)
-}
-
-test "a print tail keeps its width if there's room for it close to the face" {
-  expect solved(squeezed_in_print())[0].tail is some(Tail { base: [left, right], .. })
-    and left.distance_squared(right) >= 60 * 60
 }
 
 test "an inset that sticks out of an empty host is solved" {
@@ -269,7 +246,7 @@ test "a host's balloon keeps its spacing from an inset, and off the inset's own 
   expect page.panels[1].outline.side_of(ellipse.center) == :outside
 }
 
-fn blemishes_in(page: Page) -> List<blemishes.Blemish> { blemishes.find(page, solved(page)) }
+// Blemishes
 
 test "a balloon keeps off another speaker" {
   speeches = [said("a", 1, (300, 200)), said("b", 2, (300, 280))]
@@ -299,14 +276,51 @@ test "a blemish that can't be avoided doesn't bring others with it" {
   expect blemishes_in(page) == [:covers_inset(1, :tail, 1)]
 }
 
-test "where one print tail has to be narrowed, the panel's others aren't" {
-  set_time_limit(120s)
+// Pages with no layout
 
-  // The first speaker can only be reached down a slit between two faces.
-  speeches = [said("a", 1, (150, 380)), said("b", 2, (800, 380))]
-  faces = [rectangle(0, 140, 138, 400), rectangle(162, 140, 500, 400)]
-  page = page_of([panel(rectangle(0, 0, 1000, 400), speeches)], faces[..], style: print_style)
-  bases = solved(page).filter_map(balloon => balloon.tail?.base)
-  expect bases[0][0].distance_squared(bases[0][1]) <= 16 * 16
-  expect bases[1][0].distance_squared(bases[1][1]) >= 56 * 56
+test "a speaker who's walled in makes the search give up, on that balloon alone" {
+  ring = "[[200,200],[300,200],[300,300],[200,300],[200,200],[210,210],[210,290],[290,290],[290,210],[210,210]]"
+  speeches = [said("a", 1, (500, 120)), said("b", 2, (250, 250))]
+  report = solve(page_of([panel(rectangle(0, 0, 600, 400), speeches)], [ring]))
+  expect report is :unsolved(Unsolved { problems: [:gave_up(GaveUp { balloons: ["b"], .. })] })
+}
+
+test "each panel that fails gets its own verdict, which leaves out the innocent" {
+  page = page_of([
+    panel(rectangle(0, 0, 400, 400), [
+      said("a", 1, (200, 300)),
+      speech("huge", 2, (400, 42), (200, 300)),
+    ]),
+    panel(rectangle(500, 0, 900, 400), [said("b", 3, (700, 300))]),
+    panel(rectangle(0, 500, 200, 600), [said("c", 4, (1, 501)), said("d", 5, (199, 599))]),
+  ])
+
+  expect solve(page) is :unsolved(Unsolved {
+    problems: [
+      :impossible(Impossible { balloons: ["huge"], .. }),
+      :impossible(Impossible { balloons: ["c", "d"], .. }),
+    ],
+  })
+}
+
+test "a balloon that spills over the next panel doesn't get that panel blamed" {
+  page = page_of([
+    panel(rectangle(0, 0, 200, 200), [speech("huge", 1, (900, 400), (100, 180))]),
+    panel(rectangle(200, 0, 400, 200), [said("b", 2, (300, 180))]),
+  ])
+
+  expect solve(page)
+    is :unsolved(Unsolved { problems: [:impossible(Impossible { balloons: ["huge"], .. })] })
+}
+
+test "a chain whose ellipses don't fit is proved impossible" {
+  expect solve(column(2, 260))
+    is :unsolved(Unsolved { problems: [:impossible(Impossible { balloons: ["s0", "s1"], .. })] })
+}
+
+test "a page that fails only by its link isn't called impossible" {
+  // Each half of the panel holds one balloon, and a face runs right across between them.
+  speeches = [said("a", 1, (5, 5)), joined(said("b", 2, (5, 5)))]
+  page = page_of([panel(rectangle(0, 0, 160, 200), speeches)], [rectangle(0, 95, 160, 105)])
+  expect solve(page) is :unsolved(Unsolved { problems: [:gave_up(_)] })
 }
