@@ -3,18 +3,7 @@
 
 A change that's meant to move a balloon has to bring these up to date. Any other change mustn't.
 """
-import json
-from pathlib import Path
-
-from trials import box, run, speech
-
-PRINT = {"padding": 16, "spacing": 32, "tail_width": 64, "tail_gap": 48, "outline_width": 8}
-
-
-def answer(command, page, report=None):
-    Path("page.json").write_text(json.dumps(page))
-    Path("report.json").write_text(json.dumps(report))
-    return run(command, "page.json", *(["report.json"] if report else []))
+from trials import PRINT, box, handmade, page_of, run, speech
 
 
 def expect(result, exit_code, output, error_has=""):
@@ -22,17 +11,12 @@ def expect(result, exit_code, output, error_has=""):
     assert error_has in result.stderr if error_has else not result.stderr, result
 
 
-def page_of(panels, faces=(), **more):
-    listed = [{"outline": outline, "speeches": speeches} for outline, speeches in panels]
-    return {"panels": listed, "faces": [{"outline": face} for face in faces]} | more
-
-
 # A host's chain goes around an inset that sticks out of it.
 chain = [speech(1, 92, 42, [300, 300], id="a"), speech(2, 92, 42, [300, 300], id="b", joined=True)]
 inset = box(220, 150, 640, 292), [speech(3, 60, 20, [560, 260], id="c")]
 page = page_of([(box(0, 0, 600, 500), chain), inset], [box(530, 225, 590, 285)], direction="right_to_left")
 expect(
-    answer("solve", page),
+    run("solve", page),
     0,
     '{"status":"solved","balloons":['
     '{"id":"a","ellipse":{"center":[141,264],"rx":71,"ry":36},'
@@ -51,7 +35,7 @@ expect(
 speeches = [speech(1, 92, 42, [150, 380], id="a"), speech(2, 92, 42, [800, 380], id="b")]
 page = page_of([(box(0, 0, 1000, 400), speeches)], [box(0, 140, 138, 400), box(162, 140, 500, 400)], style=PRINT)
 expect(
-    answer("solve", page),
+    run("solve", page),
     0,
     '{"status":"solved","balloons":['
     '{"id":"a","ellipse":{"center":[152,61],"rx":95,"ry":60},"tail":{"base":[[145,120],[158,120]],"tip":[150,374]},'
@@ -66,7 +50,7 @@ expect(
 speeches = [speech(1, 92, 42, [300, 200], id="a"), speech(2, 92, 42, [300, 280], id="b")]
 page = page_of([(box(0, 0, 600, 400), speeches), (box(280, 260, 320, 300), [])])
 expect(
-    answer("solve", page),
+    run("solve", page),
     0,
     '{"status":"solved","balloons":['
     '{"id":"a","ellipse":{"center":[300,126],"rx":71,"ry":36},"tail":{"base":[[293,161],[307,161]],"tip":[300,194]},'
@@ -81,7 +65,7 @@ expect(
 # A thick outline leaves no room.
 page = page_of([(box(0, 0, 150, 300), [speech(1, 92, 42, [75, 250], id="a")])], style={"outline_width": 8})
 expect(
-    answer("solve", page),
+    run("solve", page),
     3,
     '{"status":"unsolved","problems":[{"verdict":"impossible","balloons":["a"],"proof":[{"no_room":0}]}]}\n',
     "impossible",
@@ -91,17 +75,12 @@ expect(
 speeches = [speech(turn, 160, 48, [150, 420]) for turn in (1, 2, 3)]
 page = page_of([(box(0, 0, 300, 480), speeches)], [box(110, 360, 190, 450)])
 expect(
-    answer("solve", page),
+    run("solve", page),
     4,
     '{"status":"unsolved","problems":[{"verdict":"gave_up","balloons":["s2","s3"],'
     '"faults":["the balloon of \\"s2\\" may leave its panel","the balloon of \\"s3\\" may leave its panel"]}]}\n',
     "joined",
 )
-
-
-def fence(*limits):
-    return [{"a": a, "b": b, "c": c} for (a, b), c in zip([(0, -1), (1, 0), (0, 1), (-1, 0)], limits)]
-
 
 # A hand-made chain with a thick outline is drawn, but not accepted from right to left.
 chain = [
@@ -109,23 +88,8 @@ chain = [
     speech(2, 89, 39, [300, 200], id="b", joined=True),
 ]
 page = page_of([(box(0, 0, 600, 400), chain)], [box(260, 150, 340, 230)], style={"outline_width": 3})
-first = {
-    "id": "a",
-    "ellipse": {"center": [100, 60], "rx": 71, "ry": 36},
-    "evidence": {"ellipse": fence(-23, 172, 97, -28)},
-}
-second = {
-    "id": "b",
-    "ellipse": {"center": [300, 60], "rx": 71, "ry": 36},
-    "tail": {"base": [[292, 90], [308, 90]], "tip": [300, 144]},
-    "link": {"from": [[166, 54], [166, 66]], "to": [[234, 54], [234, 66]]},
-    "evidence": {
-        "ellipse": fence(-23, 372, 97, -228),
-        "tail": fence(-89, 309, 145, -291),
-        "link": fence(-53, 235, 67, -165),
-    },
-}
-report = {"status": "solved", "balloons": [first, second]}
+tail, link = [[292, 90], [308, 90], [300, 144]], [[166, 54], [166, 66], [234, 54], [234, 66]]
+report = {"status": "solved", "balloons": [handmade("a", 100, 60), handmade("b", 300, 60, tail, link)]}
 PICTURE = """\
 <svg xmlns='http://www.w3.org/2000/svg' viewBox='-10 -10 620 420'>
 <g id='guides'>
@@ -145,8 +109,8 @@ PICTURE = """\
 </g>
 </svg>
 """
-expect(answer("draw", page, report), 0, PICTURE)
-expect(answer("check", page | {"direction": "right_to_left"}, report), 1, "", "read")
+expect(run("draw", page, report), 0, PICTURE)
+expect(run("check", page | {"direction": "right_to_left"}, report), 1, "", "read")
 
 gave_up = {"status": "unsolved", "problems": [{"verdict": "gave_up", "balloons": ["a"], "faults": []}]}
-expect(answer("check", page, gave_up), 4, "", "nothing")
+expect(run("check", page, gave_up), 4, "", "nothing")

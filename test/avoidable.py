@@ -5,14 +5,11 @@ Such a layout comes from another page, where the rules themselves forbid the ble
 blemishes.py then say whether it will do for the real one.
 """
 import json
-from pathlib import Path
 from random import Random
 
 from audit import audit
 from blemishes import warnings
-from trials import box, joined, run, speech, strip, verdict_on
-
-PRINT = {"padding": 16, "spacing": 32, "tail_width": 64, "tail_gap": 48, "outline_width": 8}
+from trials import PRINT, box, joined, run, solved_trial, speech, strip
 
 
 def with_faces(page, outlines):
@@ -55,8 +52,7 @@ def host(rng):
 
 
 def has_clean_layout(page, stricter):
-    Path("page.json").write_text(json.dumps(stricter))
-    report = json.loads(run("solve", "page.json").stdout)
+    report = json.loads(run("solve", stricter).stdout)
     try:
         return audit(page, report) == "solved" and not warnings(page, report)
     except ValueError:
@@ -68,8 +64,7 @@ def count_clean(make):
     for seed in range(20):
         page, stricter = make(Random(seed))
         if has_clean_layout(page, stricter):
-            assert verdict_on(page) == "solved", page
-            assert warnings(page, json.loads(Path("report.json").read_text())) == [], (make.__name__, seed, page)
+            assert warnings(page, solved_trial(page).report) == [], (make.__name__, seed, page)
             count += 1
     return count
 
@@ -80,6 +75,5 @@ for make in (huddle, squeeze, host):
 # All the speakers are under the inset. Their tails have to cover it, but their balloons don't.
 buried = strip(Random(0), panels=1, speeches=20, side=2500)
 buried["panels"].append({"outline": box(0, 1400, 2500, 2200), "speeches": []})
-assert verdict_on(buried) == "solved"
-lines = warnings(buried, json.loads(Path("report.json").read_text()))
+lines = warnings(buried, solved_trial(buried).report)
 assert lines == [f'balloons: warning: the tail of "s{turn}" covers panel 2' for turn in range(20)], lines

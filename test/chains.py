@@ -1,27 +1,15 @@
 #!/usr/bin/env python3
 """Has the built program solve ordinary, odd and large pages whose speeches are joined."""
-import json
 import math
-from pathlib import Path
 from random import Random
 from statistics import mean
 
-from trials import joined, scribble, speech, strip, tally, verdict_on
-
-
-def layout_of(page):
-    assert verdict_on(page) == "solved", page
-    return json.loads(Path("report.json").read_text())["balloons"]
-
-
-def middle(corners):
-    return [mean(pair) for pair in zip(*corners)]
-
+from trials import box, joined, layout_of, middle, page_of, scribble, solved_trial, speech, strip, tail_length, tally
 
 # The search aims for tails of 32 units, and for links that just span the spacing of 8.
 talks = [joined(strip(Random(seed), panels=2, speeches=5, side=700)) for seed in range(10)]
 balloons = [balloon for page in talks for balloon in layout_of(page)]
-tails = [math.dist(b["tail"]["tip"], middle(b["tail"]["base"])) for b in balloons if "tail" in b]
+tails = [tail_length(balloon["tail"]) for balloon in balloons if "tail" in balloon]
 assert mean(tails) <= 43 and max(tails) <= 100, tails
 links = [balloon["link"] for balloon in balloons if "link" in balloon]
 lengths = [math.dist(middle(link["from"]), middle(link["to"])) for link in links]
@@ -45,11 +33,10 @@ for reach in (40, 1_000_000):
 
 
 def monologue(count, width, height):
-    border = [[0, 0], [width, 0], [width, height], [0, height]]
     speeches = [speech(turn, 160, 48, [width // 2, height - 20]) for turn in range(count)]
-    return joined({"panels": [{"outline": border, "speeches": speeches}], "faces": []})
+    return joined(page_of([(box(0, 0, width, height), speeches)]))
 
 
 # These long chains have room only for a column, only for a row, and for any shape.
 for page in (monologue(12, 260, 1150), monologue(8, 2100, 150), monologue(20, 1500, 1500)):
-    assert verdict_on(page) == "solved", page
+    solved_trial(page)

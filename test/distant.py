@@ -1,11 +1,9 @@
 #!/usr/bin/env python3
 """Times the built program on a crowded panel, with and without things that are nowhere near it."""
-import json
 import math
-import os
 import resource
-import subprocess
-from pathlib import Path
+
+from trials import box, run, speech
 
 
 def oval(x, y, corners):
@@ -16,11 +14,8 @@ def oval(x, y, corners):
 # The search gives up on these, and the refuter then spends its whole budget.
 SIZES = [(456, 240), (552, 196), (368, 176), (488, 204), (460, 180), (480, 188), (508, 168)]
 CROWDED = {
-    "outline": [[0, 0], [1920, 0], [1920, 1520], [0, 1520]],
-    "speeches": [
-        {"id": f"s{turn}", "turn": turn, "width": width, "height": height, "speaker": [520 + 880 * (turn % 2), 1260]}
-        for turn, (width, height) in enumerate(SIZES)
-    ],
+    "outline": box(0, 0, 1920, 1520),
+    "speeches": [speech(turn, *size, [520 + 880 * (turn % 2), 1260]) for turn, size in enumerate(SIZES)],
 }
 
 
@@ -31,8 +26,7 @@ def processor_seconds():
 def solve(panels=(), faces=()):
     start = processor_seconds()
     faces = [oval(520, 1160, 10), oval(1400, 1160, 10), *faces]
-    Path("page.json").write_text(json.dumps({"panels": [CROWDED, *panels], "faces": faces}))
-    solved = subprocess.run([os.environ["PROGRAM"], "solve", "page.json"], capture_output=True, timeout=100)
+    solved = run("solve", {"panels": [CROWDED, *panels], "faces": faces}, timeout=100)
     assert solved.returncode == 4, solved
     return solved.stdout, processor_seconds() - start
 

@@ -1,32 +1,16 @@
 #!/usr/bin/env python3
 """Gives forged reports to the built program and to audit.py, and both have to refuse them."""
 import json
-import os
-import subprocess
-from pathlib import Path
 
 from audit import audit
+from trials import box, page_of, run, speech
 
 # The balloon's only place is at (72, 37).
-PAGE = {
-    "panels": [
-        {
-            "outline": [[0, 0], [144, 0], [144, 74], [0, 74]],
-            "speeches": [{"id": "a", "turn": 1, "width": 92, "height": 42, "speaker": [143, 73]}],
-        }
-    ],
-    "faces": [],
-}
-
-
-def run(*arguments):
-    return subprocess.run([os.environ["PROGRAM"], *arguments], capture_output=True, text=True)
+PAGE = page_of([(box(0, 0, 144, 74), [speech(1, 92, 42, [143, 73], id="a")])])
 
 
 def expect_refused(page, report):
-    Path("page.json").write_text(json.dumps(page))
-    Path("report.json").write_text(json.dumps(report))
-    assert run("check", "page.json", "report.json").returncode == 2, report
+    assert run("check", page, report).returncode == 2, report
     try:
         verdict = audit(page, report)
     except ValueError:
@@ -58,8 +42,7 @@ def with_one_fraction(value):
 # Every test is exact only on whole numbers, so a fraction is refused wherever it is, in either file.
 BLOCKED = PAGE | {"faces": [{"outline": [[70, 30], [80, 30], [80, 40]]}]}
 for page, verdict in [(PAGE, "solved"), (BLOCKED, "impossible")]:
-    Path("page.json").write_text(json.dumps(page))
-    report = json.loads(run("solve", "page.json").stdout)
+    report = json.loads(run("solve", page).stdout)
     assert audit(page, report) == verdict
     for forged in with_one_fraction([page, report]):
         expect_refused(*forged)

@@ -1,12 +1,10 @@
 #!/usr/bin/env python3
 """Scatters panels over solved layouts, many of them by a hair, and has blemishes.py judge the warnings."""
-import json
 from collections import Counter
-from pathlib import Path
 from random import Random
 
 from blemishes import warnings
-from trials import joined, run, strip, verdict_on
+from trials import joined, run, solved_trial, strip
 
 
 def landmarks(balloon):
@@ -28,13 +26,11 @@ seen = Counter()
 for seed in range(6):
     rng = Random(seed)
     page = joined(strip(rng, panels=1, speeches=4, side=500))
-    assert verdict_on(page) == "solved"
-    report = json.loads(Path("report.json").read_text())
+    report = solved_trial(page).report
     points = [point for balloon in report["balloons"] for point in landmarks(balloon)]
     page["panels"] += [{"outline": outline_near(rng, rng.choice(points))} for _ in range(400)]
     page["style"] = {"tail_width": rng.randint(90, 130)}
-    Path("page.json").write_text(json.dumps(page))
-    checked = run("check", "page.json", "report.json")
+    checked = run("check", page, report)
     assert checked.returncode == 0 and checked.stderr.splitlines() == warnings(page, report), seed
     seen.update("short" if "short" in line else line.split()[3] for line in warnings(page, report))
 

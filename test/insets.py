@@ -1,16 +1,14 @@
 #!/usr/bin/env python3
 """Adds panels with no speeches to a page. None costs it its layout, and only an inset changes that."""
-import json
-from pathlib import Path
 from random import Random
 
-from trials import box, joined, strip, verdict_on
+from trials import box, joined, strip, trial
 
 
 def outcome(page, *outlines):
     silent = [{"outline": outline, "speeches": []} for outline in outlines]
-    verdict = verdict_on(page | {"panels": silent[:1] + page["panels"] + silent[1:]})
-    return verdict, json.loads(Path("report.json").read_text())
+    verdict, report, _ = trial(page | {"panels": silent[:1] + page["panels"] + silent[1:]})
+    return verdict, report
 
 
 def somewhere(rng, side, width, height):

@@ -1,22 +1,20 @@
 #!/usr/bin/env python3
 """Has the built program solve and draw pages with thick outlines, and measures what it drew."""
-import json
 import math
-from pathlib import Path
 from random import Random
 from xml.etree import ElementTree
 
 from picture import color_at, distance_to_line, mix, on_ellipse
-from trials import for_print, joined, run, scribble, speech, strip, tally, verdict_on
+from trials import box, for_print, joined, page_of, scribble, solved_trial, speech, strip, tally
 
 
 def check_white(page):
     """The padded text is on white, and white leads straight from each center into its tail and links."""
-    assert verdict_on(page) == "solved", page
+    _, report, picture = solved_trial(page)
     line, padding = page["style"]["outline_width"], page["style"]["padding"]
     speeches = [said for panel in page["panels"] for said in panel["speeches"]]
-    balloons = json.loads(Path("report.json").read_text())["balloons"]
-    groups = iter(ElementTree.fromstring(run("draw", "page.json", "report.json").stdout)[1][1::2])
+    balloons = report["balloons"]
+    groups = iter(ElementTree.fromstring(picture)[1][1::2])
     for said, previous, balloon in zip(speeches, [None, *balloons], balloons):
         center = balloon["ellipse"]["center"]
         if "link" in balloon:
@@ -51,9 +49,8 @@ for seed, line in enumerate([3, 12, 40]):
 for line in (5, 100):
     sizes = [(1, 1), (400, 1), (1, 200)]
     speeches = [speech(turn, *size, [1000, 1900]) for turn, size in enumerate(sizes)]
-    panel = {"outline": [[0, 0], [2000, 0], [2000, 2000], [0, 2000]], "speeches": speeches}
     style = {"padding": 0, "tail_width": 300, "outline_width": line}
-    check_white(joined({"panels": [panel], "faces": [], "style": style}))
+    check_white(joined(page_of([(box(0, 0, 2000, 2000), speeches)], style=style)))
 
 # These panels are too tight for their style's tails, so the search falls back on narrower ones.
 tight = tally(6, lambda rng: for_print(strip(rng, panels=1, speeches=2, side=260), 12, tail_gap=4000))

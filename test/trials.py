@@ -3,9 +3,10 @@ import json
 import math
 import os
 import subprocess
-from collections import Counter
+from collections import Counter, namedtuple
 from pathlib import Path
 from random import Random
+from statistics import mean
 
 from audit import audit
 from blemishes import warnings
@@ -13,28 +14,60 @@ from picture import check_picture
 
 EXIT_CODES = {"solved": 0, "impossible": 3, "gave_up": 4}
 
+# The sizes for a page that's four times as large as the defaults suit.
+PRINT = {"padding": 16, "spacing": 32, "tail_width": 64, "tail_gap": 48, "outline_width": 8}
 
-def run(*arguments):
-    return subprocess.run([os.environ["PROGRAM"], *arguments], capture_output=True, text=True)
+# Only a solved page has a picture.
+Trial = namedtuple("Trial", ["verdict", "report", "picture"])
 
 
-def verdict_on(page):
-    Path("page.json").write_text(json.dumps(page))
-    solved = run("solve", "page.json")
+def run(command, page, report=None, timeout=None):
+    """Runs a command on a page, and on any report. That's a dict, or else text that's passed on as it is."""
+    files = {"page.json": page} | ({} if report is None else {"report.json": report})
+    for name, content in files.items():
+        Path(name).write_text(content if isinstance(content, str) else json.dumps(content))
+    return subprocess.run([os.environ["PROGRAM"], command, *files], capture_output=True, text=True, timeout=timeout)
+
+
+def trial(page):
+    """Solves the page, and has all that the three commands print for it judged."""
+    solved, picture = run("solve", page), None
     assert solved.stdout, (solved.stderr, page)
-    Path("report.json").write_text(solved.stdout)
     report = json.loads(solved.stdout)
     verdict = audit(page, report)
-    checked = run("check", "page.json", "report.json")
+    checked = run("check", page, solved.stdout)
     assert solved.returncode == checked.returncode == EXIT_CODES[verdict], page
     if verdict == "solved":
         assert solved.stderr.splitlines() == checked.stderr.splitlines() == warnings(page, report), page
-        check_picture(page, report, run("draw", "page.json", "report.json").stdout)
+        picture = run("draw", page, solved.stdout).stdout
+        check_picture(page, report, picture)
     for problem in report.get("problems", []):
         if problem["verdict"] == "impossible":
-            Path("page.json").write_text(json.dumps(with_only(page, problem["balloons"])))
-            assert run("solve", "page.json").returncode == EXIT_CODES["impossible"], (problem["balloons"], page)
-    return verdict
+            alone = run("solve", with_only(page, problem["balloons"]))
+            assert alone.returncode == EXIT_CODES["impossible"], (problem["balloons"], page)
+    return Trial(verdict, report, picture)
+
+
+def solved_trial(page):
+    result = trial(page)
+    assert result.verdict == "solved", page
+    return result
+
+
+def layout_of(page):
+    return solved_trial(page).report["balloons"]
+
+
+def tally(count, make):
+    return Counter(trial(make(Random(seed))).verdict for seed in range(count))
+
+
+def middle(corners):
+    return [mean(pair) for pair in zip(*corners)]
+
+
+def tail_length(tail):
+    return math.dist(tail["tip"], middle(tail["base"]))
 
 
 def with_only(page, ids):
@@ -53,6 +86,28 @@ def speech(turn, width, height, speaker, **more):
     return {"id": f"s{turn}", "turn": turn, "width": width, "height": height, "speaker": speaker} | more
 
 
+def page_of(panels, faces=(), **more):
+    """Each panel is an outline and its speeches, and each face is an outline."""
+    listed = [{"outline": outline, "speeches": speeches} for outline, speeches in panels]
+    return {"panels": listed, "faces": [{"outline": face} for face in faces]} | more
+
+
+def box_around(points):
+    normals = [(0, -1), (1, 0), (0, 1), (-1, 0)]
+    return [{"a": a, "b": b, "c": max(a * x + b * y for x, y in points) + 1} for a, b in normals]
+
+
+def handmade(name, x, y, tail=None, link=None, rx=71, ry=36):
+    """A tail is its base and then its tip, and a link is p, q, r and s. The evidence is boxes."""
+    made = {"id": name, "ellipse": {"center": [x, y], "rx": rx, "ry": ry}}
+    evidence = {"ellipse": box_around([[x - rx, y - ry], [x + rx, y + ry]])}
+    if tail:
+        made["tail"], evidence["tail"] = {"base": tail[:2], "tip": tail[2]}, box_around(tail)
+    if link:
+        made["link"], evidence["link"] = {"from": link[:2], "to": link[2:]}, box_around(link)
+    return made | {"evidence": evidence}
+
+
 def strip(rng, panels, speeches, side, corners=10):
     """A row of square panels, with up to three people talking in each."""
     page = {"direction": rng.choice(["left_to_right", "right_to_left"]), "panels": [], "faces": []}
@@ -66,7 +121,7 @@ def strip(rng, panels, speeches, side, corners=10):
             mouths.append([x, y + 20])
         turns = range(index * speeches, (index + 1) * speeches)
         said = [speech(t, rng.randint(40, 130), rng.randint(18, 60), rng.choice(mouths)) for t in turns]
-        border = [[left, 0], [left + side, 0], [left + side, side], [left, side]]
+        border = box(left, 0, left + side, side)
         page["panels"].append({"outline": border, "speeches": said})
     return page
 
@@ -87,8 +142,7 @@ def for_print(page, line, **style):
     speeches = [said for panel in page["panels"] for said in panel["speeches"]]
     for entry in page["panels"] + page["faces"] + speeches:
         entry |= {name: scaled(entry[name]) for name in ("outline", "width", "height", "speaker") if name in entry}
-    sizes = {"padding": 16, "spacing": 32, "tail_width": 64, "tail_gap": 48, "outline_width": line}
-    return page | {"style": sizes | style}
+    return page | {"style": PRINT | {"outline_width": line} | style}
 
 
 def scribble(rng, reach):
@@ -108,7 +162,3 @@ def scribble(rng, reach):
         "panels": [{"outline": outline(), "speeches": [speech(t, size(), size(), point())]} for t in (1, 2)],
         "faces": [{"outline": outline()} for _ in range(rng.randint(0, 1))],
     }
-
-
-def tally(count, make):
-    return Counter(verdict_on(make(Random(seed))) for seed in range(count))

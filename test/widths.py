@@ -1,23 +1,21 @@
 #!/usr/bin/env python3
 """Tails keep their width in any tight panel that has a layout with no spacing and the closest tips."""
-import json
 import math
-from pathlib import Path
 from random import Random
 
-from trials import for_print, strip, verdict_on
+from trials import for_print, strip, trial
 
 
 def has_wide_tails(page):
-    if verdict_on(page) != "solved":
+    verdict, report, _ = trial(page)
+    if verdict != "solved":
         return False
-    balloons = json.loads(Path("report.json").read_text())["balloons"]
 
     # Rounding takes up to 5 units, and no base is wider than its ellipse's shorter radius.
     def wanted(ellipse):
         return min(page["style"]["tail_width"], ellipse["rx"], ellipse["ry"]) - 5
 
-    return all(math.dist(*balloon["tail"]["base"]) >= wanted(balloon["ellipse"]) for balloon in balloons)
+    return all(math.dist(*balloon["tail"]["base"]) >= wanted(balloon["ellipse"]) for balloon in report["balloons"])
 
 
 compared = 0
